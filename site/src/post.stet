@@ -35,6 +35,26 @@ pub type Post {
       every earlier in 0..later { inbox[earlier] < inbox[later] }
     }
   }
+  // The thread is one tree. It has one opener, and each reply answers an earlier message of the
+  // thread, which had reached its author by then.
+  claim @sent.size >= 1 and every id in 0..@sent.size { (@sent[id].kind == :opener) == (id == 0) }
+  claim every id in 0..@sent.size {
+    if @sent[id].kind is :reply(parent) {
+      parent < id
+        and parent < @delivered_at.size
+        and @sent[parent].is_in_thread()
+        and @directory.is_for(@sent[parent], @sent[id].author)
+        and @delivered_at[parent] <= @sent[id].sent_at
+    }
+  }
+  // Nobody answers a bundle twice: each of their replies is to a later delivery than the last was.
+  claim every later in 0..@sent.size {
+    every earlier in 0..later {
+      if @sent[earlier].kind is :reply(first) and @sent[later].kind is :reply(second) {
+        @sent[earlier].author != @sent[later].author or @delivered_at[first] < @delivered_at[second]
+      }
+    }
+  }
 
 // Makes a server on which `owner` has just asked about their mug.
 pub fn Post.new(directory: Directory, desk_count: Size, owner: Size) -> Post {
@@ -57,8 +77,40 @@ pub fn Post.send_urgent(edit self, author: Size, to: Size, errand: Size) {
   @sent.push(Message { author, kind: :urgent(to, errand), sent_at: @now })
 }
 
+// Whether `id` is a message of the thread that has reached this desk, in a later bundle than any
+// that the desk has answered.
+pub spec fn Post.may_answer(self, desk: Size, id: Size) -> Bool {
+  id < @delivered_at.size
+    and @sent[id].is_in_thread()
+    and @directory.is_for(@sent[id], desk)
+    and every message in @sent {
+      if message.kind is :reply(parent) {
+        message.author != desk or @delivered_at[parent] < @delivered_at[id]
+      }
+    }
+}
+
 pub fn Post.send_reply(edit self, author: Size, parent: Size) {
+  proved require @may_answer(author, parent)
+
   @sent.push(Message { author, kind: :reply(parent), sent_at: @now })
+}
+
+// Returns the newest message of the thread that reached this desk on this very tick.
+pub fn Post.just_received(self, desk: Size) -> Size? {
+  claim if result is some(id) {
+    @inboxes[desk].has(id) and @sent[id].is_in_thread() and @delivered_at[id] == @now
+  }
+
+  newest = try @inboxes[desk].last_where(id => @sent[id].is_in_thread())
+  if @delivered_at[newest] == @now { newest } else { none }
+}
+
+// Returns how many messages of the thread a desk got in the same bundle as this one.
+pub fn Post.bundle_size(self, desk: Size, id: Size) -> Int {
+  @inboxes[desk].count(other => {
+    @sent[other].is_in_thread() and @delivered_at[other] == @delivered_at[id]
+  })
 }
 
 // Moves on by one tick.

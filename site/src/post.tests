@@ -42,3 +42,16 @@ test "a flush delivers even what's still in the air" {
   post.flush()
   expect post.inboxes == [[], [0], [0], [0]]
 }
+
+test "a bundle is known by its newest message about the mug, and only as it arrives" {
+  var post = small_office()
+  run(edit post, 20)
+  post.send_reply(1, 0)
+  post.send_reply(3, 0)
+  post.send_urgent(0, 2, 0)
+  run(edit post, 20)
+  expect [0, 1, 2, 3].map(desk => post.just_received(desk)) == [1, 2, 2, 1]
+  expect post.bundle_size(2, 2) == 2 and post.bundle_size(2, 0) == 1
+  run(edit post, 1)
+  expect post.just_received(2) is none
+}
