@@ -1,0 +1,70 @@
+// One worker's temper. All that a worker learns of the office is what `read` is given.
+import ./people { Person }
+
+// A mark fades after this long without an interruption.
+pub const calming_ticks = 80
+
+// Someone who is away until `back_at` gets mail, but can't type or calm down. `marks` is the mood
+// that they start in.
+pub data Seat { person: Person, marks: Int = 0, back_at: Int = 0 }
+  where 0 <= marks < person.tolerance
+
+pub data Draft { parent: Size, ticks_left: Int }
+
+// Each interruption leaves a mark. The marks on the screen tell the truth: a worker is writing a
+// reply exactly when those have reached their tolerance.
+pub type Worker {
+  pub readonly seat: Seat,
+  pub readonly marks: Int,
+  pub readonly quiet_ticks: Int = 0,
+  pub readonly draft: Draft? = none,
+}
+  claim 0 <= @marks <= @seat.person.tolerance
+  claim (@draft is not none) == (@marks == @seat.person.tolerance)
+
+pub fn Worker.new(seat: Seat) -> Worker { Worker { seat, marks: seat.marks } }
+
+pub fn Worker.is_away(self, now: Int) -> Bool { now < @seat.back_at }
+
+// Whether one more interruption would make them reply.
+pub fn Worker.is_on_edge(self) -> Bool { @marks + 1 == @seat.person.tolerance }
+
+// Takes in a bundle, of which `newest` is the last message. However many it has, it's one
+// interruption. Someone who is already writing doesn't look up.
+pub fn Worker.read(edit self, newest: Size) {
+  claim @marks == min(old @marks + 1, @seat.person.tolerance)
+
+  if @draft is not none { return }
+  @marks += 1
+  @quiet_ticks = 0
+  if @marks == @seat.person.tolerance {
+    @draft = Draft { parent: newest, ticks_left: @seat.person.typing }
+  }
+}
+
+// Spends a tick typing or calming down. If that finishes a reply, this returns its parent.
+pub fn Worker.work(edit self, now: Int) -> Size? {
+  claim @marks <= old @marks
+
+  if @is_away(now) { return none }
+  draft = @draft else {
+    @calm_down()
+    return none
+  }
+
+  if draft.ticks_left > 1 {
+    @draft = Draft { ..draft, ticks_left: draft.ticks_left - 1 }
+    return none
+  }
+
+  (@draft, @marks) = (none, 0)
+  draft.parent
+}
+
+fn Worker.calm_down(edit self) {
+  proved require @draft is none
+
+  if @marks == 0 { return }
+  @quiet_ticks += 1
+  if @quiet_ticks >= calming_ticks { (@marks, @quiet_ticks) = (@marks - 1, 0) }
+}
