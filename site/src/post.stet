@@ -96,6 +96,10 @@ pub fn Post.send_reply(edit self, author: Size, parent: Size) {
   @sent.push(Message { author, kind: :reply(parent), sent_at: @now })
 }
 
+pub spec fn Post.has_new_mail(self, desk: Size) -> Bool {
+  any id in @inboxes[desk] { @sent[id].is_in_thread() and @delivered_at[id] == @now }
+}
+
 // Returns the newest message of the thread that reached this desk on this very tick.
 pub fn Post.just_received(self, desk: Size) -> Size? {
   claim if result is some(id) {

@@ -1,0 +1,59 @@
+import ./plan { Errand, Rug }
+import ./worker { Seat }
+
+// Maud, Gary and Dev share a list. Maud is two interruptions from replying, and the others one.
+fn trio(errands: List<Errand> = []) -> Office {
+  Office(Plan {
+    columns: 3,
+    seats: [
+      Seat { person: :maud, marks: 1 },
+      Seat { person: :gary, marks: 1 },
+      Seat { person: :dev, marks: 1 },
+    ],
+    owner: 0,
+    rugs: [Rug { address: "all", left: 0, top: 0, right: 2, bottom: 0 }],
+    errands,
+  })
+}
+
+// Runs up to and including the tick `until`.
+fn run(edit office: Office, until: Int, is_paused: Bool = false) {
+  while office.post.now < until and office.ending is none { office.tick(is_paused) }
+}
+
+fn replies(office: Office) -> List<(Text, Int, Size)> {
+  office.post.sent.filter_map(message => {
+    (Text(office.plan.name_at(message.author)), message.sent_at, try message.parent())
+  })
+}
+
+test "two replies that arrive apart are two interruptions, and set off a third" {
+  var office = trio()
+  run(edit office, 960)
+  expect replies(office)
+    == [("Gary", 45, 0), ("Dev", 51, 0), ("Maud", 114, 2), ("Gary", 159, 3), ("Dev", 165, 3)]
+  expect office.ending == :died
+}
+
+test "the same two in a bundle are one interruption, and the thread dies" {
+  var office = trio()
+  run(edit office, 60)
+  run(edit office, 75, is_paused: true)
+  run(edit office, 960)
+  expect replies(office) == [("Gary", 45, 0), ("Dev", 51, 0)]
+  expect office.workers.map(worker => worker.marks) == [2, 1, 1]
+  expect office.ending == :died and office.post.now == 76
+}
+
+test "urgent mail annoys nobody" {
+  var office = trio([Errand { subject: "Payroll", from: 1, to: 0, sent_at: 5, allowed: 60 }])
+  run(edit office, 30)
+  expect office.post.inboxes[0] == [1] and office.workers[0].marks == trio().workers[0].marks
+}
+
+test "holding all day doesn't end the thread, and the mail is still delivered at closing" {
+  var office = trio()
+  run(edit office, 2000, is_paused: true)
+  expect office.ending == :outlasted_the_day and office.post.now == 960
+  expect office.post.inboxes == [[], [0], [0]] and replies(office).is_empty()
+}

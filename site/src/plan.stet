@@ -1,0 +1,43 @@
+// What a day has in store: who sits where, which lists they're on, and the real work to be done.
+import ./message { Directory }
+import ./worker { Seat }
+
+// A mailing list is a rug on the floor, and whoever sits on it is a member. It covers the columns
+// from `left` to `right` and the rows from `top` to `bottom`, inclusive.
+pub data Rug { address: Text, left: Int, top: Int, right: Int, bottom: Int }
+
+// An urgent message, which has `allowed` ticks to get from one desk to another.
+pub data Errand { subject: Text, from: Size, to: Size, sent_at: Int, allowed: Int }
+
+pub fn Errand.due(self) -> Int { @sent_at + @allowed }
+
+// The seats go row by row, and `owner` is the desk whose mug is missing.
+pub data Plan {
+  columns: Int,
+  seats: List<Seat>,
+  owner: Size,
+  rugs: List<Rug>,
+  errands: List<Errand>,
+} where columns >= 1
+
+pub fn Plan.rows(self) -> Int { Int(@seats.size).ceil_div(@columns) }
+
+pub fn Plan.name_at(self, desk: Size) -> Str { @seats[desk].person.title }
+
+pub fn Plan.is_on(self, rug: Rug, desk: Size) -> Bool {
+  rug.left <= desk % @columns <= rug.right and rug.top <= desk / @columns <= rug.bottom
+}
+
+pub fn Plan.directory(self) -> Directory {
+  var lists = List<List<Size>>()
+  for rug in @rugs {
+    var members = List<Size>()
+    for desk in 0..@seats.size {
+      if @is_on(rug, desk) { members.push(desk) }
+    }
+
+    lists.push(members)
+  }
+
+  Directory { lists }
+}
