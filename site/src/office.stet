@@ -22,11 +22,15 @@ pub type Office {
   }
   // However the day ends, no mail is left undelivered.
   claim @ending is none or @post.is_idle()
+  claim if @ending == :died {
+    every worker in @workers { worker.draft is none }
+  }
 
+// The day begins as Maud asks about her mug.
 pub fn Office.new(plan: Plan) -> Office {
   Office {
     plan,
-    post: Post(plan.directory(), plan.seats.size, plan.owner),
+    post: Post(plan.directory(), plan.seats.size, plan.desk_of(:maud)),
     workers: plan.seats.map(seat => Worker(seat)),
   }
 }
@@ -57,6 +61,8 @@ pub fn Office.tick(edit self, is_paused: Bool) {
 }
 
 fn Office.read_mail(edit self) {
+  proved require @ending is none
+
   // Nobody has replied yet on this tick, so what has just arrived is an unanswered bundle.
   proved require every message in @post.sent { message.sent_at < @post.now }
   claim @post == old @post and @ending == old @ending
@@ -84,6 +90,7 @@ fn Office.send_errands(edit self) {
   proved require @ending is none
 
   for index, errand in @plan.errands {
-    if errand.sent_at == @post.now { @post.send_urgent(errand.from, errand.to, index) }
+    if errand.sent_at != @post.now { continue }
+    @post.send_urgent(@plan.desk_of(errand.from), @plan.desk_of(errand.to), index)
   }
 }

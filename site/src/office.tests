@@ -10,7 +10,6 @@ fn trio(errands: List<Errand> = []) -> Office {
       Seat { person: :gary, marks: 1 },
       Seat { person: :dev, marks: 1 },
     ],
-    owner: 0,
     rugs: [Rug { address: "all", left: 0, top: 0, right: 2, bottom: 0 }],
     errands,
   })
@@ -46,7 +45,7 @@ test "the same two in a bundle are one interruption, and the thread dies" {
 }
 
 test "urgent mail annoys nobody" {
-  var office = trio([Errand { subject: "Payroll", from: 1, to: 0, sent_at: 5, allowed: 60 }])
+  var office = trio([Errand(5, 60, :gary, :maud, "Payroll")])
   run(edit office, 30)
   expect office.post.inboxes[0] == [1] and office.workers[0].marks == trio().workers[0].marks
 }

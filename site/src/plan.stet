@@ -1,28 +1,32 @@
 // What a day has in store: who sits where, which lists they're on, and the real work to be done.
 import ./message { Directory }
+import ./people { Person }
 import ./worker { Seat }
 
 // A mailing list is a rug on the floor, and whoever sits on it is a member. It covers the columns
 // from `left` to `right` and the rows from `top` to `bottom`, inclusive.
 pub data Rug { address: Text, left: Int, top: Int, right: Int, bottom: Int }
 
-// An urgent message, which has `allowed` ticks to get from one desk to another.
-pub data Errand { subject: Text, from: Size, to: Size, sent_at: Int, allowed: Int }
+// An urgent message, which has `allowed` ticks to get from one person to another.
+pub data Errand { sent_at: Int, allowed: Int, from: Person, to: Person, subject: Text }
+
+pub fn Errand.new(sent_at: Int, allowed: Int, from: Person, to: Person, subject: Str) -> Errand {
+  Errand { sent_at, allowed, from, to, subject }
+}
 
 pub fn Errand.due(self) -> Int { @sent_at + @allowed }
 
-// The seats go row by row, and `owner` is the desk whose mug is missing.
-pub data Plan {
-  columns: Int,
-  seats: List<Seat>,
-  owner: Size,
-  rugs: List<Rug>,
-  errands: List<Errand>,
-} where columns >= 1
+// The seats go row by row.
+pub data Plan { columns: Int, seats: List<Seat>, rugs: List<Rug>, errands: List<Errand> }
+  where columns >= 1
 
 pub fn Plan.rows(self) -> Int { Int(@seats.size).ceil_div(@columns) }
 
 pub fn Plan.name_at(self, desk: Size) -> Str { @seats[desk].person.title }
+
+pub fn Plan.desk_of(self, person: Person) -> Size {
+  @seats.find_where(seat => seat.person == person) else panic("{person.title} has no desk today")
+}
 
 pub fn Plan.is_on(self, rug: Rug, desk: Size) -> Bool {
   rug.left <= desk % @columns <= rug.right and rug.top <= desk / @columns <= rug.bottom

@@ -1,0 +1,58 @@
+// Players for the tests. Each plays a day to its end, and returns the office as it's left.
+import ./office { Office }
+import ./post { flight_ticks }
+import ./score
+import ./week { Day }
+
+pub data Hold { from: Int, to: Int }
+
+// Pauses the mail on the ticks after each `from`, up to and including its `to`.
+pub fn play_holds(day: Day, holds: [Hold]) -> Office {
+  var office = Office(day.plan())
+  while office.ending is none {
+    office.tick(holds.any(hold => hold.from <= office.post.now < hold.to))
+  }
+
+  office
+}
+
+// Holds and lets go by turns, for as many ticks as each number says, and then leaves the button.
+pub fn play_rhythm(day: Day, rhythm: [u8]) -> Office {
+  var holds = List<Hold>(), now = 0
+  for index, length in rhythm {
+    if index % 2 == 1 { holds.push(Hold { from: now, to: now + length }) }
+    now += length
+  }
+
+  play_holds(day, holds)
+}
+
+// Plays as the page advises, with a human's margins: it lets go half a second before a deadline,
+// and needs three tenths of a second to press again.
+pub fn play_carefully(day: Day) -> Office {
+  var office = Office(day.plan()), hands_off_until = 30
+  while office.ending is none {
+    if score.urgent_mail(office).any(urgent => not urgent.is_delivered and urgent.spare <= 10) {
+      hands_off_until = office.post.now + 6
+    }
+
+    office.tick(office.post.now >= hands_off_until and is_worth_holding(office))
+  }
+
+  office
+}
+
+fn is_worth_holding(office: Office) -> Bool {
+  post = office.post
+  pending = post.sent[post.delivered_at.size..].filter(message => message.is_in_thread())
+  if not pending.any(message => message.sent_at + flight_ticks <= post.now + 6) { return false }
+  if pending.any(message => message.sent_at + flight_ticks > post.now) { return true }
+  for desk, worker in office.workers {
+    if worker.is_away(post.now) { continue }
+    if worker.draft is not none { return true }
+    is_target = pending.any(message => post.directory.is_for(message, desk))
+    if is_target and worker.is_on_edge() and worker.marks > 0 { return true }
+  }
+
+  false
+}

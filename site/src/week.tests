@@ -1,0 +1,41 @@
+import ./clock { closing_time }
+import ./players { Hold, play_carefully, play_holds }
+import ./score { Score }
+
+test "left alone, the storm rages until closing, and no work is late" {
+  result = Score(play_holds(each(Day.all), []))
+  expect not result.has_died and result.replies > 100 and result.late == 0
+}
+
+test "holding all day loses" {
+  day = each(Day.all)
+  expect Score(play_holds(day, [Hold { from: 40, to: closing_time }])).stars(day) == 0
+}
+
+test "a careful human hand can earn every star" {
+  day = each(Day.all)
+  expect Score(play_carefully(day)).stars(day) == 3
+}
+
+test "each day's work is between people who are in, and is due before closing" {
+  plan = each(Day.all).plan()
+  for errand in plan.errands {
+    expect errand.from != errand.to and errand.due() < closing_time
+    for person in [errand.from, errand.to] {
+      expect plan.seats[plan.desk_of(person)].back_at <= errand.sent_at
+    }
+  }
+}
+
+test "everyone has one desk, and is on a list" {
+  plan = each(Day.all).plan()
+  expect plan.seats.size == plan.columns * plan.rows()
+  for desk, seat in plan.seats {
+    expect plan.desk_of(seat.person) == desk and plan.rugs.any(rug => plan.is_on(rug, desk))
+  }
+}
+
+test "the CEO is on all four lists, as Friday's briefing says" {
+  plan = Day.friday.plan()
+  expect plan.rugs.count(rug => plan.is_on(rug, plan.desk_of(:boss))) == 4
+}
