@@ -1,0 +1,38 @@
+// Where things are in the picture of the office.
+import ./plan { Plan, Rug }
+
+const cell_width = 156.0
+const cell_height = 160.0
+const margin = 20.0
+
+pub data Point { x: F64, y: F64 }
+pub data Area { x: F64, y: F64, width: F64, height: F64 }
+
+// Held mail hovers here, measured from the middle of a desk.
+pub const tray = Point { x: 46.0, y: -14.0 }
+
+pub fn floor_width(plan: Plan) -> F64 { F64(plan.columns) * cell_width + 2.0 * margin }
+pub fn floor_height(plan: Plan) -> F64 { F64(plan.rows()) * cell_height + 2.0 * margin }
+
+pub fn desk_at(plan: Plan, desk: Size) -> Point {
+  Point {
+    x: margin + (F64(desk % plan.columns) + 0.5) * cell_width,
+    y: margin + (F64(desk / plan.columns) + 0.48) * cell_height,
+  }
+}
+
+pub fn tray_at(plan: Plan, desk: Size) -> Point {
+  middle = desk_at(plan, desk)
+  Point { x: middle.x + tray.x, y: middle.y + tray.y }
+}
+
+// Each rug is a little smaller than the one before, so that no two edges coincide.
+pub fn rug_area(rug: Rug, index: Size) -> Area {
+  inset = 5.0 * F64(index) - 4.0
+  Area {
+    x: margin + F64(rug.left) * cell_width + inset,
+    y: margin + F64(rug.top) * cell_height + inset,
+    width: F64(rug.right - rug.left + 1) * cell_width - 2.0 * inset,
+    height: F64(rug.bottom - rug.top + 1) * cell_height - 2.0 * inset,
+  }
+}
