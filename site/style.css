@@ -18,3 +18,5 @@
 }
 
 body { background: var(--paper); color: var(--ink) }
+
+.sheet { border: 1px solid var(--edge); border-radius: 1.1rem; background: var(--sheet) }

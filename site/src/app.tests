@@ -1,13 +1,78 @@
-import test_tabs { css, open_tab }
+import test_tabs { css, open_tab, wait }
+import ./helpers { figures, hold_button, hold_space, start_day }
 
 with test_tabs
 
 test "Monday's office shows who is where, with their tolerance and their marks" {
-  tab = open_tab("/")
+  tab = start_day("Monday")
   expect tab.texts(css(".desk .name"))
     == ["Gary", "Priya", "Maud", "Tom", "Bea", "Kofi", "Inés", "Dev"]
   expect tab.texts(css(".floor .label")) == ["sales@", "design@"]
   expect tab.count(css(".ines .slot")) == 4 and tab.count(css(".ines .mark")) == 3
   expect tab.count(css(".tom .slot")) == 2 and tab.count(css(".tom .mark")) == 0
   expect tab.has_text(css(".bea .away"), "11:00") and tab.count(css(".away")) == 2
+}
+
+test "the preview runs by itself, and a day still starts from nothing" {
+  tab = open_tab("/")
+  tab.set_frame_rate(5)
+  wait(60s)
+  expect tab.has_text(css(".preview"), "if nobody steps in")
+  tab.click("Start Monday")
+  expect figures(tab) == ["0", "0.0 s", "0"] and tab.texts(css("time")) == ["9:00"]
+}
+
+test "nobody reacts to the opener until the space bar lets it through" {
+  tab = start_day("Monday")
+  hold_space(tab, 3s)
+  expect figures(tab) == ["0", "3.0 s", "0"] and tab.texts(css("time")) == ["9:30"]
+  expect tab.count(css(".tom .mark")) == 0 and tab.count(css(".typing")) == 0
+  wait(100ms)
+  expect tab.count(css(".tom .mark")) == 1
+  expect tab.texts(css(".typing .name")) == ["Gary", "Priya", "Kofi", "Inés"]
+}
+
+test "a pointer that slides off the button holds until it's lifted" {
+  tab = start_day("Monday")
+  tab.point_at(hold_button, 20.0, 20.0)
+  tab.pointer_down()
+  tab.point_at(css("h1"), 5.0, 5.0)
+  wait(1s)
+  expect tab.is_visible("Mail is paused")
+  tab.pointer_up()
+  wait(1s)
+  expect tab.is_visible("Hold to pause") and figures(tab)[1] == "1.0 s"
+}
+
+test "Enter holds the button too, and letting go of one key leaves the other holding" {
+  tab = start_day("Monday")
+  expect tab.is_focused(hold_button)
+  tab.key_down("enter")
+  hold_space(tab, 1s)
+  wait(1s)
+  tab.key_up("enter")
+  wait(1s)
+  expect figures(tab)[1] == "2.0 s"
+}
+
+test "leaving the window lets go of the button" {
+  tab = start_day("Monday")
+  tab.key_down("space")
+  expect tab.is_visible("Mail is paused")
+  tab.hide()
+  wait(1m)
+  tab.show()
+  expect tab.is_visible("Hold to pause")
+
+  // The minute away counts as one long frame, which is a fifth of a second.
+  expect tab.texts(css("time")) == ["9:02"]
+}
+
+test "changing the day in the middle of a hold leaves nothing held" {
+  tab = start_day("Monday")
+  tab.key_down("space")
+  tab.click("Tuesday")
+  tab.click("Start Tuesday")
+  wait(1s)
+  expect figures(tab) == ["0", "0.0 s", "0"] and tab.count(css(".desk")) == 12
 }

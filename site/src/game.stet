@@ -1,0 +1,91 @@
+// The page's state: which day it is, how that's going, and the clock that drives it.
+import ./button { Button, Grip }
+import ./clock
+import ./office { Office }
+import ./score { Score }
+import ./week { Day }
+
+const tick_ms = 1000.0 / F64(clock.ticks_per_second)
+
+// A hidden tab gets no frames, so a longer gap than this doesn't count in full.
+const longest_frame_ms = 200.0
+
+// During the briefing, the office shows a preview of the storm. `closing` is a moment to take in
+// the end of the day, and to let go of the button before the report comes.
+pub type Phase = briefing | playing | closing | report
+
+pub var day = Day.monday
+pub var phase = Phase.briefing
+pub var office = preview_of(Day.monday)
+
+// How far the screen is between this tick and the next, from 0 to 1.
+pub var tick_fraction = 0.0
+
+var button = Button()
+
+pub live is_holding = @phase == :playing and @button.is_down()
+pub live current_score = Score(@office)
+
+fn preview_of(chosen: Day) -> Office {
+  var preview = Office(chosen.plan())
+  for _ in 0..clock.at(10, minute: 45) { preview.tick(false) }
+  preview
+}
+
+pub fn choose(chosen: Day) {
+  @day = chosen
+  @office = preview_of(chosen)
+  @phase = :briefing
+}
+
+pub fn start() {
+  @office = Office(@day.plan())
+  @tick_fraction = 0.0
+  @button = Button()
+  @phase = :playing
+}
+
+pub fn press(grip: Grip) { @button.press(grip) }
+pub fn release(grip: Grip) { @button.release(grip) }
+
+// A key that's let go in another window is never reported.
+task release_on_blur {
+  loop {
+    await Window.wait_for(["blur"])
+    @button = Button()
+  }
+}
+
+task keep_time {
+  run while @phase is :briefing | :playing
+  restart on @phase
+
+  if @phase == :briefing and Window.matches_media("(prefers-reduced-motion: reduce)") { return }
+  var last_frame = await Window.next_frame()
+  loop {
+    now = await Window.next_frame()
+    @tick_fraction += min(now - last_frame, longest_frame_ms) / tick_ms
+    last_frame = now
+    while @tick_fraction >= 1.0 {
+      @tick_fraction -= 1.0
+      tick()
+    }
+  }
+}
+
+fn tick() {
+  if @phase == :briefing {
+    @office.tick(false)
+    if @office.ending is not none { @office = Office(@day.plan()) }
+  } else if @phase == :playing {
+    @office.tick(@button.pauses_next_tick())
+    if @office.ending is not none { @phase = :closing }
+  }
+}
+
+task close_the_day {
+  run while @phase == :closing
+
+  await sleep(1.8s)
+  @phase = :report
+}

@@ -1,0 +1,25 @@
+.hold {
+  display: flex;
+  flex: none;
+  align-items: center;
+  justify-content: center;
+  gap: 0.8rem;
+  width: 100%;
+  height: 6rem;
+  margin-bottom: 7px;
+  border-radius: 1.2rem;
+  background: var(--pause);
+  box-shadow: 0 7px 0 #1b2f80;
+  color: #fff;
+  touch-action: none;
+  user-select: none;
+  -webkit-user-select: none;
+  transition: translate 0.05s, box-shadow 0.05s;
+}
+
+.hold[aria-pressed="true"] { background: #1b2f80; box-shadow: 0 1px 0 #101c50; translate: 0 6px }
+.hold :global(svg) { width: 2.3rem; height: 2.3rem; fill: currentColor }
+
+span { display: grid; width: 11.5rem; text-align: start }
+strong { font-size: 1.45rem; line-height: 1.2 }
+small { color: #d5ddff; font-size: 0.85rem }

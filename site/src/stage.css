@@ -1,0 +1,49 @@
+.stage { display: flex; flex-direction: column; min-width: 0; min-height: 0; padding: 0.6rem 0.9rem; transition: background 0.15s, box-shadow 0.15s }
+.stage.paused { background: #e6ecff; box-shadow: 0 0 0 4px var(--pause) }
+
+.picture { position: relative; flex: 1; min-height: 0 }
+
+.figures { display: flex; flex-wrap: wrap; align-items: baseline; justify-content: space-between; gap: 0 1rem; padding-inline: 0.4rem; font-variant-numeric: tabular-nums }
+.clock { font: 700 1.4rem / 1.5 var(--font-heading) }
+.clock time { font-family: var(--font-sans); font-weight: 400 }
+.preview b { color: var(--anger) }
+
+dl { display: flex; gap: 1.2rem; margin: 0 }
+dl div { display: flex; align-items: baseline; gap: 0.4rem }
+dt { color: var(--muted-foreground) }
+dd { margin: 0; font-size: 1.25rem; font-weight: 700 }
+.held dd { color: var(--pause) }
+.bad dd, .bad dt { color: var(--anger) }
+
+.stamp {
+  position: absolute;
+  top: 50%;
+  left: 50%;
+  padding: 0.2em 0.6em;
+  border: 0.12em solid;
+  border-radius: 0.25em;
+  background: rgb(255 253 248 / 0.93);
+  color: var(--anger);
+  font-size: clamp(1.6rem, 5vw, 3.8rem);
+  font-weight: 800;
+  text-transform: uppercase;
+  white-space: nowrap;
+  translate: -50% -50%;
+  rotate: -7deg;
+}
+
+.stamp.won { color: var(--good) }
+
+@media (prefers-reduced-motion: no-preference) {
+  .stamp { animation: thump 0.25s ease-in }
+}
+
+@keyframes thump {
+  from { scale: 2.4; opacity: 0 }
+}
+
+@media (width < 56rem) {
+  .stage { padding: 0.4rem }
+  .clock, dd { font-size: 1rem }
+  dl { gap: 0.6rem; font-size: 0.8rem }
+}

@@ -1,0 +1,39 @@
+// The office, with the day's figures above it.
+import ./clock { in_seconds, time_of_day }
+import ./floor { Floor }
+import ./game
+
+pub view Stage() {
+  <section class="stage sheet" class.paused={game.is_holding} aria-label="The office">
+    <Figures/>
+    <div class="picture">
+      <Floor office={game.office}/>
+      if game.phase == :closing { <Stamp/> }
+    </div>
+  </section>
+}
+
+view Figures() {
+  score = game.current_score
+
+  <div class="figures">
+    <p class="clock">"{game.day.title} " <time>{time_of_day(game.office.post.now)}</time></p>
+    if game.phase == :briefing {
+      <p class="preview">
+        "Preview: " <b>{score.replies.with_noun("reply", "replies")}</b> " if nobody steps in"
+      </p>
+    } else {
+      <dl>
+        <div class="replies"><dt>"Replies"</dt><dd>{score.replies}</dd></div>
+        <div class="held"><dt>"Paused"</dt><dd>{in_seconds(score.held_ticks)}</dd></div>
+        <div class="late" class.bad={score.late > 0}><dt>"Late"</dt><dd>{score.late}</dd></div>
+      </dl>
+    }
+  </div>
+}
+
+view Stamp() {
+  <p class="stamp" class.won={game.current_score.is_won()} role="status">
+    if game.current_score.has_died { "Thread closed" } else { "Still going" }
+  </p>
+}
