@@ -76,3 +76,42 @@ test "changing the day in the middle of a hold leaves nothing held" {
   wait(1s)
   expect figures(tab) == ["0", "0.0 s", "0"] and tab.count(css(".desk")) == 12
 }
+
+// On Monday, Gary replies on tick 45, Kofi on 49, Inés on 55 and Priya on 75. Gary is only in
+// sales, Tom is only in design, and the other three are in both. Payroll is sent on 40 and due
+// on 140.
+test "held replies pile up with one copy each, and land as one interruption" {
+  tab = start_day("Monday")
+  expect tab.count(css(".flight")) == 7
+  wait(2.5s)
+  expect tab.count(css(".flight")) == 5 + 7
+  tab.key_down("space")
+  wait(2.5s)
+  expect tab.texts(css(".pile")) == ["3", "3", "4", "3", "4", "3", "3", "3"]
+  expect tab.count(css(".flight")) == 0 and tab.count(css(".maud .mark")) == 0
+  tab.key_up("space")
+  wait(100ms)
+  expect tab.count(css(".pile")) == 0 and tab.count(css(".maud .mark")) == 1
+  expect tab.texts(css(".tray-maud .ping")) == ["4 in 1"]
+}
+
+test "a pile is red while it would make its reader reply" {
+  tab = start_day("Monday")
+  wait(2.5s)
+  tab.key_down("space")
+  wait(2s)
+  expect tab.count(css(".provoking")) == 1 and tab.count(css(".tray-tom .provoking")) == 1
+  wait(1s)
+  expect tab.count(css(".provoking")) == 0 and tab.count(css(".tray-tom .pile")) == 1
+}
+
+test "urgent mail counts down, and is late if it's held too long" {
+  tab = start_day("Monday")
+  tab.key_down("space")
+  wait(5s)
+  expect tab.texts(css(".floor .urgent")) == ["2.0 s"]
+  wait(1950ms)
+  expect tab.texts(css(".floor .urgent")) == ["0.0 s"] and figures(tab)[2] == "0"
+  wait(50ms)
+  expect tab.texts(css(".floor .urgent")) == ["LATE"] and figures(tab)[2] == "1"
+}

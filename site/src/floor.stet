@@ -1,10 +1,11 @@
 // The picture of the whole office.
 import ./desk { Desk }
+import ./envelopes { Mail }
 import ./geometry
 import ./office { Office }
 import ./plan { Rug }
 
-pub view Floor(office: Office) {
+pub view Floor(office: Office, tick_fraction: F64) {
   plan = office.plan
 
   <svg
@@ -21,6 +22,7 @@ pub view Floor(office: Office) {
         <Desk worker={worker} is_away={worker.is_away(office.post.now)}/>
       </g>
     }
+    <Mail office={office} fraction={tick_fraction}/>
   </svg>
 }
 

@@ -3,7 +3,7 @@ import test_tabs { BrowserTab, css, open_tab, wait }
 
 pub const hold_button = "Hold to pause the mail"
 
-// Opens the page and starts a day. There's one frame to a tick, and a second is 20 ticks.
+// Opens the page and plays a day's first tick. There's a frame for each tick, 20 to the second.
 pub fn start_day(day: Str) -> BrowserTab {
   tab = open_tab("/")
   tab.set_frame_rate(20)

@@ -7,7 +7,7 @@ pub view Stage() {
   <section class="stage sheet" class.paused={game.is_holding} aria-label="The office">
     <Figures/>
     <div class="picture">
-      <Floor office={game.office}/>
+      <Floor office={game.office} tick_fraction={game.tick_fraction}/>
       if game.phase == :closing { <Stamp/> }
     </div>
   </section>

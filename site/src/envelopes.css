@@ -1,0 +1,45 @@
+.envelope, .flap { fill: #fff; stroke: var(--outline, var(--anger)); stroke-width: 1.8; stroke-linejoin: round }
+.flap { fill: none }
+text { font-size: 15px; font-weight: 700; text-anchor: middle }
+
+.pile { --outline: var(--pause) }
+.pile.provoking { --outline: var(--anger) }
+.pile.provoking .envelope { fill: #ffc9c2 }
+.pile circle { fill: var(--outline) }
+.pile text { fill: #fff }
+
+.ping circle { fill: none; stroke: var(--anger); stroke-width: 4; opacity: 0 }
+.ping text { fill: var(--pause); font-size: 19px; paint-order: stroke; stroke: #fff; stroke-width: 5 }
+
+.urgent { --outline: var(--urgent-ink); --tone: var(--urgent-ink) }
+.urgent.delivered { --tone: var(--good) }
+.urgent.pressing, .urgent.late { --tone: var(--anger) }
+.urgent .envelope { fill: var(--urgent) }
+.urgent text { fill: #fff }
+.dial { fill: #fff6d8; stroke: var(--urgent); stroke-width: 8 }
+.time-left { fill: none; stroke: var(--tone); stroke-width: 4 }
+.tag { fill: var(--tone) }
+
+@media (prefers-reduced-motion: no-preference) {
+  .ping circle { animation: ripple 0.45s ease-out }
+  .ping text { animation: rise 0.7s ease-out forwards }
+  .pressing { animation: throb 0.2s infinite alternate }
+  .delivered { animation: fade 1.2s ease-in forwards }
+}
+
+@keyframes ripple {
+  from { scale: 0.3; opacity: 0.9 }
+}
+
+@keyframes rise {
+  to { translate: 0 -18px }
+}
+
+@keyframes throb {
+  to { scale: 1.15 }
+}
+
+@keyframes fade {
+  60% { opacity: 1 }
+  to { opacity: 0 }
+}

@@ -1,0 +1,111 @@
+// The mail, drawn over the desks.
+import ./clock { in_seconds }
+import ./geometry
+import ./office { Office }
+import ./score { Urgent }
+import ./traffic
+
+const tallest_pile = 6
+
+// The ticks for which a delivery stays on the screen.
+const ping_ticks = 14
+const receipt_ticks = 24
+
+pub view Mail(office: Office, fraction: F64) {
+  for desk, worker in office.workers key desk {
+    place = geometry.tray_at(office.plan, desk)
+    <g class="tray tray-{worker.seat.person.name}" transform="translate({place.x} {place.y})">
+      <Pile size={traffic.pile_size(office, desk)} would_provoke={worker.is_on_edge()}/>
+      <Ping office={office} desk={desk}/>
+    </g>
+  }
+  <Flights office={office} fraction={fraction}/>
+  for urgent in score.urgent_mail(office) {
+    arrival = office.post.delivered_at.get(urgent.id) else office.post.now
+    if office.post.now - arrival >= receipt_ticks { continue }
+    place =
+      traffic.flight_of(office, urgent.id, office.plan.desk_of(urgent.errand.to), fraction).place
+    <g transform="translate({place.x} {place.y})"><UrgentLetter urgent={urgent}/></g>
+  }
+}
+
+view Flights(office: Office, fraction: F64) {
+  for flight in traffic.flights(office, fraction) key "{flight.id}-{flight.desk}" {
+    <g
+      class="flight"
+      transform="translate({flight.place.x} {flight.place.y}) rotate({flight.tilt}) scale({flight.scale})"
+    >
+      <Envelope/>
+    </g>
+  }
+}
+
+pub view Envelope() {
+  <rect class="envelope" x="-14" y="-9.5" width="28" height="19" rx="2.5"/>
+  <path class="flap" d="M-13-8L0 2L13-8"/>
+}
+
+pub view Pile(size: Int, would_provoke: Bool) {
+  if size == 0 { return }
+
+  height = min(size, tallest_pile)
+
+  <g class="pile" class.provoking={would_provoke}>
+    for layer in 0..height {
+      <g transform="translate(0 {-5 * layer}) rotate({layer % 3 * 6 - 5})"><Envelope/></g>
+    }
+    <g transform="translate(15 {-5 * height - 7})">
+      <circle r="11"/>
+      <text y="5">{size}</text>
+    </g>
+  </g>
+}
+
+// One ring for each delivery, however many messages were in it.
+view Ping(office: Office, desk: Size) {
+  post = office.post
+  id = post.inboxes[desk].last_where(id => post.sent[id].is_in_thread()) else return
+
+  if post.now - post.delivered_at[id] >= ping_ticks { return }
+
+  size = post.bundle_size(desk, id)
+
+  <g class="ping" key={id}>
+    <circle r="24"/>
+    if size > 1 { <text y="-14">"{size} in 1"</text> }
+  </g>
+}
+
+// The ring round it runs out at the deadline.
+pub view UrgentLetter(urgent: Urgent) {
+  share = max(F64(urgent.spare) / F64(urgent.errand.allowed), 0.0)
+
+  <g
+    class="urgent"
+    class.pressing={not urgent.is_delivered and urgent.spare <= clock.ticks_per_second}
+    class.delivered={urgent.is_delivered}
+    class.late={urgent.is_late()}
+  >
+    <g transform="translate(0 34)">
+      <circle class="dial" r="25"/>
+      <circle
+        class="time-left"
+        r="25"
+        pathLength="1"
+        stroke-dasharray="{share} 1"
+        transform="rotate(-90)"
+      />
+      <g transform="scale(1.15)"><Envelope/></g>
+      <rect class="tag" x="-33" y="20" width="66" height="23" rx="11.5"/>
+      <text y="37">
+        if urgent.is_late() {
+          "LATE"
+        } else if urgent.is_delivered {
+          "on time"
+        } else {
+          {in_seconds(urgent.spare)}
+        }
+      </text>
+    </g>
+  </g>
+}
