@@ -1,4 +1,6 @@
 // A game in which the player pauses an office's mail to break up a reply-all storm.
+import ./briefing { Briefing }
+import ./feed { Feed, UrgentQueue }
 import ./game
 import ./hold_button { HoldButton }
 import ./stage { Stage }
@@ -15,10 +17,10 @@ view Page() {
       <aside>
         if game.phase is :playing | :closing {
           <HoldButton/>
+          <UrgentQueue/>
+          <Feed/>
         } else {
-          <button class="primary" autofocus on.click={game.start()}>
-            "Start {game.day.title}"
-          </button>
+          <Briefing/>
         }
       </aside>
     </main>

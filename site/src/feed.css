@@ -1,0 +1,32 @@
+/* The queue keeps its height when it's empty, so that nothing jumps about during play. */
+.queue { display: grid; flex: none; grid-auto-rows: minmax(0, 1fr); gap: 0.3rem; height: 5.6rem }
+.none { display: grid; place-items: center; border: 2px dashed #d8c9a8; border-radius: 1.1rem; color: var(--muted-foreground) }
+
+.errand {
+  display: flex;
+  align-items: center;
+  justify-content: space-between;
+  gap: 0.5rem;
+  padding-inline: 1rem;
+  overflow: hidden;
+  border-radius: 1.1rem;
+  background: linear-gradient(90deg, var(--urgent) var(--left), #ffecb3 var(--left));
+  line-height: 1.2;
+}
+
+.errand.late { background: var(--anger); color: #fff }
+.errand p { display: grid }
+.errand small { color: inherit }
+.errand strong { font-size: 1.5rem; font-variant-numeric: tabular-nums; white-space: nowrap }
+
+.feed { flex: 1; min-height: 0; padding: 0.8rem 1rem; overflow: hidden }
+h2 { margin-bottom: 0.6rem; font-size: 1.05rem }
+ul { display: grid; gap: 0.6rem; margin: 0; padding: 0; list-style: none }
+
+.letter { display: flex; gap: 0.6rem; line-height: 1.3 }
+.letter small { margin-inline-start: 0.45rem; color: var(--muted-foreground) }
+.letter .held { padding: 0.05rem 0.45rem; border-radius: 1rem; background: var(--pause); color: #fff }
+
+@media (width < 56rem) {
+  .feed { flex: none; height: 14rem }
+}
