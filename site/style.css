@@ -18,5 +18,7 @@
 }
 
 body { background: var(--paper); color: var(--ink) }
+h1, h2, h3, p { margin: 0 }
+h2 { font-family: var(--font-heading) }
 
 .sheet { border: 1px solid var(--edge); border-radius: 1.1rem; background: var(--sheet) }

@@ -19,9 +19,9 @@
 .errand small { color: inherit }
 .errand strong { font-size: 1.5rem; font-variant-numeric: tabular-nums; white-space: nowrap }
 
-.feed { flex: 1; min-height: 0; padding: 0.8rem 1rem; overflow: hidden }
+.feed { display: grid; flex: 1; grid-template-rows: auto 1fr; min-height: 0; padding: 0.8rem 1rem; overflow: hidden }
 h2 { margin-bottom: 0.6rem; font-size: 1.05rem }
-ul { display: grid; gap: 0.6rem; margin: 0; padding: 0; list-style: none }
+ul { display: grid; align-content: start; gap: 0.6rem; margin: 0; padding: 0; list-style: none; min-height: 0; overflow: hidden; mask: linear-gradient(to top, transparent, #000 3rem) }
 
 .letter { display: flex; gap: 0.6rem; line-height: 1.3 }
 .letter small { margin-inline-start: 0.45rem; color: var(--muted-foreground) }

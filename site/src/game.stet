@@ -28,7 +28,7 @@ pub live current_score = Score(@office)
 
 fn preview_of(chosen: Day) -> Office {
   var preview = Office(chosen.plan())
-  for _ in 0..clock.at(10, minute: 45) { preview.tick(false) }
+  for _ in 0..clock.at(10, minute: 25) { preview.tick(false) }
   preview
 }
 

@@ -1,7 +1,8 @@
-// The office, with the day's figures above it.
+// The office, with the day's figures above it and its timeline below.
 import ./clock { in_seconds, time_of_day }
 import ./floor { Floor }
 import ./game
+import ./timeline { Timeline }
 
 pub view Stage() {
   <section class="stage sheet" class.paused={game.is_holding} aria-label="The office">
@@ -10,6 +11,7 @@ pub view Stage() {
       <Floor office={game.office} tick_fraction={game.tick_fraction}/>
       if game.phase == :closing { <Stamp/> }
     </div>
+    <Timeline office={game.office}/>
   </section>
 }
 

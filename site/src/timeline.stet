@@ -1,0 +1,83 @@
+// A strip of the whole day. Behind the needle are the replies and pauses so far, and ahead of it
+// are the urgent mail to come and the people who will be coming back.
+import ./clock { closing_time, ticks_per_hour, time_of_day }
+import ./face { Face }
+import ./history { slot_ticks }
+import ./office { Office }
+import ./plan { Plan }
+import ./score
+
+const baseline = 46
+
+fn percent(ticks: Int) -> F64 { 100.0 * F64(ticks) / F64(closing_time) }
+
+pub view Timeline(office: Office) {
+  <svg class="timeline" role="img" aria-label="The day's replies, pauses and urgent mail">
+    <rect class="track" width="100%" height={baseline} rx="6"/>
+    for pause in history.pauses(office.holds) {
+      <rect
+        class="pause"
+        x="{percent(pause.from)}%"
+        width="{percent(pause.to - pause.from)}%"
+        height={baseline}
+      />
+    }
+    <Hours/>
+    <Replies counts={history.replies_by_slot(office)}/>
+    <Errands office={office}/>
+    <Latecomers plan={office.plan} now={office.post.now}/>
+    <rect class="needle" x="{percent(office.post.now)}%" y="-3" width="2.5" height={baseline + 6}/>
+  </svg>
+}
+
+view Hours() {
+  for tick in 0..=closing_time by ticks_per_hour {
+    <text x="{percent(tick)}%" y={baseline + 15}>{time_of_day(tick)}</text>
+  }
+}
+
+view Replies(counts: [Int]) {
+  step = min(6.0, 32.0 / F64(max(counts.max() else 1, 1)))
+
+  for slot, count in counts key slot {
+    if count == 0 { continue }
+    <rect
+      class="replies"
+      x="{percent(slot * slot_ticks)}%"
+      y={F64(baseline) - step * F64(count)}
+      width="{percent(slot_ticks - 2)}%"
+      height={step * F64(count)}
+    />
+  }
+}
+
+// Each bar runs from when an urgent message is sent to when it's due.
+view Errands(office: Office) {
+  sent = score.urgent_mail(office)
+
+  for index, errand in office.plan.errands key index {
+    urgent = sent.first_where(urgent => urgent.errand == errand)
+    <rect
+      class="errand"
+      class.done={urgent?.is_delivered else false}
+      class.late={urgent?.is_late() else false}
+      x="{percent(errand.sent_at)}%"
+      y={2 + index % 2 * 5}
+      width="{percent(errand.allowed)}%"
+      height="4"
+      rx="2"
+    />
+  }
+}
+
+view Latecomers(plan: Plan, now: Int) {
+  for desk, seat in plan.seats key desk {
+    if seat.back_at <= now { continue }
+    place_in_group = plan.seats[..desk].count(other => other.back_at == seat.back_at)
+    <svg class="latecomer" x="{percent(seat.back_at)}%" y="31">
+      <g transform="translate({12 + 21 * place_in_group} 0) scale(0.42)">
+        <Face person={seat.person} mood={:on_edge}/>
+      </g>
+    </svg>
+  }
+}

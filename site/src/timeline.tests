@@ -1,0 +1,24 @@
+import test_tabs { css, wait }
+import ./helpers { hold_space, start_day }
+
+with test_tabs
+
+// The day has 960 ticks, so 48 of them are 5% of the strip.
+test "the strip shows a pause, the replies and the time where they belong" {
+  tab = start_day("Monday")
+  expect tab.count(css(".latecomer")) == 2 and tab.count(css(".timeline .errand")) == 8
+  wait(2350ms)
+  hold_space(tab, 2400ms)
+  expect tab.attribute(css(".timeline .pause"), "x") == "5%"
+  expect tab.attribute(css(".timeline .pause"), "width") == "5%"
+  expect tab.attribute(css(".needle"), "x") == "10%"
+
+  // Two replies came in ticks 41 to 50, one in 51 to 60, and one in 71 to 80.
+  expect tab.count(css(`.timeline .replies[height="12"]`)) == 1
+  expect tab.count(css(`.timeline .replies[height="6"]`)) == 2
+  expect tab.count(css(".timeline .done")) == 0
+  wait(100ms)
+  expect tab.count(css(".timeline .done")) == 1 and tab.count(css(".timeline .late")) == 0
+  wait(8s)
+  expect tab.count(css(".latecomer")) == 0
+}
