@@ -3,6 +3,7 @@ import ./briefing { Briefing }
 import ./feed { Feed, UrgentQueue }
 import ./game
 import ./hold_button { HoldButton }
+import ./report { Report }
 import ./stage { Stage }
 import ./week { Day }
 
@@ -12,19 +13,23 @@ view Page() {
       <h1>"Please Stop Replying All"</h1>
       <Days/>
     </header>
-    <main class="game">
-      <Stage/>
-      <aside>
-        if game.phase is :playing | :closing {
-          <HoldButton/>
-          <UrgentQueue/>
-          <Feed/>
-        } else {
-          <Briefing/>
-        }
-      </aside>
-    </main>
+    if game.phase == :report { <Report day={game.day} office={game.office}/> } else { <Game/> }
   </div>
+}
+
+view Game() {
+  <main class="game">
+    <Stage/>
+    <aside>
+      if game.phase == :briefing {
+        <Briefing/>
+      } else {
+        <HoldButton/>
+        <UrgentQueue/>
+        <Feed/>
+      }
+    </aside>
+  </main>
 }
 
 view Days() {
@@ -39,9 +44,12 @@ view Days() {
 
 // During play the space bar is the pause button, whatever has the focus.
 fn press_key(event: KeyEvent) {
-  if event.key != " " or game.phase is not :playing | :closing { return }
-  event.prevent_default()
-  game.press(:key(" "))
+  if event.key != " " { return }
+  is_in_play = game.phase is :playing | :closing
+
+  // A space bar that's still down from the game mustn't scroll the report away.
+  if is_in_play or event.repeat { event.prevent_default() }
+  if is_in_play { game.press(:key(" ")) }
 }
 
 fn release_key(event: KeyEvent) {

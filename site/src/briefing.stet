@@ -2,6 +2,7 @@
 import ./desk { Desk }
 import ./envelopes { Pile, UrgentLetter }
 import ./game
+import ./goals { Goals }
 import ./plan { Errand }
 import ./score { Urgent }
 import ./worker { Seat, Worker }
@@ -15,6 +16,7 @@ pub view Briefing() {
     <p>{game.day.briefing()}</p>
     <button class="primary" autofocus on.click={game.start()}>"Start {game.day.title}"</button>
     <HowToPlay/>
+    <Goals day={game.day}/>
   </section>
 }
 

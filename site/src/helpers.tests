@@ -19,5 +19,15 @@ pub fn hold_space(tab: BrowserTab, time: Duration) {
   tab.key_up("space")
 }
 
+// Bundles Monday's first four replies, and then the two from the latecomers. That's 4.5 s of
+// pauses, and the thread dies on tick 311.
+pub fn win_monday(tab: BrowserTab) {
+  wait(2450ms)
+  hold_space(tab, 3s)
+  wait(8.5s)
+  hold_space(tab, 1.5s)
+  wait(2s)
+}
+
 // The replies, the time paused and the number that are late, as they show above the office.
 pub fn figures(tab: BrowserTab) -> List<Text> { tab.texts(css(".figures dd")) }

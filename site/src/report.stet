@@ -1,0 +1,55 @@
+// What the player sees once the day is over.
+import ./clock { time_of_day }
+import ./game
+import ./goals { Goals }
+import ./office { Office }
+import ./score { Score }
+import ./week { Day }
+
+pub view Report(day: Day, office: Office) {
+  <main class="report">
+    <Verdict day={day} office={office}/>
+  </main>
+}
+
+view Verdict(day: Day, office: Office) {
+  score = Score(office)
+
+  <section class="verdict sheet" class.won={score.is_won()}>
+    <div class="story">
+      // The focus comes here and not to a button, which a late press of the space bar would click.
+      <h2 tabindex="-1" autofocus>{headline(score)}</h2>
+      <p>{summary(day, office, score)}</p>
+    </div>
+    <Goals day={day} score={score}/>
+    <div class="buttons">
+      next = if score.is_won() { day.next() } else { none }
+      if next is some(tomorrow) {
+        <button class="primary" on.click={game.choose(tomorrow)}>"On to {tomorrow.title}"</button>
+      }
+      <button class.primary={next is none} on.click={game.start()}>"Play {day.title} again"</button>
+    </div>
+  </section>
+}
+
+fn headline(score: Score) -> Str {
+  if score.is_won() { return "Silence, at last." }
+  if score.has_died { "Quiet, but at a price." } else { "They're still replying." }
+}
+
+fn summary(day: Day, office: Office, score: Score) -> Text {
+  replies = score.replies.with_noun("reply", "replies")
+  late = score.late.with_noun("urgent message was", "urgent messages were")
+  if not score.has_died {
+    advice = if score.late > 0 {
+      "{late} late, too."
+    } else {
+      "Try holding while people type, so that their replies land together."
+    }
+
+    return "The thread outlasted the day, with {replies}. {advice}"
+  }
+
+  ending = if score.is_won() { Text(day.epilogue()) } else { "But {late} late." }
+  "The thread died at {time_of_day(office.post.now)}, after {replies}. {ending}"
+}

@@ -1,0 +1,57 @@
+import test_tabs { css, wait }
+import ./helpers { figures, hold_space, start_day, win_monday }
+
+with test_tabs
+
+test "a good Monday earns three stars, and leads on to Tuesday" {
+  tab = start_day("Monday")
+  win_monday(tab)
+  expect tab.is_visible("The thread died at 11:35, after 6 replies. The mug was in the microwave.")
+  expect tab.texts(css(".goals b")) == ["0 late", "6", "4.5 s"] and tab.count(css(".met")) == 3
+  tab.click("On to Tuesday")
+  expect tab.is_focused("Start Tuesday") and tab.is_visible("Do it with at most 12 replies")
+}
+
+test "a heavy hand loses the third star" {
+  tab = start_day("Monday")
+  wait(2450ms)
+  hold_space(tab, 4s)
+  wait(5s)
+  hold_space(tab, 4s)
+  wait(2s)
+  expect tab.texts(css(".met b")) == ["0 late", "6"]
+  expect tab.texts(css(".goals b"))[2] == "8.0 s"
+}
+
+test "ending the thread doesn't win if the payroll was late" {
+  tab = start_day("Monday")
+  wait(2450ms)
+  hold_space(tab, 5s)
+  wait(6.5s)
+  hold_space(tab, 1.5s)
+  wait(2s)
+  expect tab.is_visible("The thread died at 11:35, after 6 replies. But 1 urgent message was late.")
+  expect tab.count(css(".met")) == 0 and tab.texts(css(".buttons button")) == ["Play Monday again"]
+}
+
+test "a day that's left alone is lost, and can be played again from the start" {
+  tab = start_day("Monday")
+  tab.set_frame_rate(5)
+  wait(49s)
+  expect tab.is_visible("Still going") and tab.texts(css("time")) == ["17:00"]
+  wait(1s)
+  expect tab.is_visible("They're still replying.")
+  expect tab.texts(css(".goals b")) == ["not ended", "110", "0.0 s"]
+  tab.click("Play Monday again")
+  expect figures(tab) == ["0", "0.0 s", "0"]
+}
+
+test "pressing the space bar as the day ends doesn't skip the report" {
+  tab = start_day("Monday")
+  tab.set_frame_rate(5)
+  hold_space(tab, 51s)
+  tab.press("space")
+  expect tab.is_visible(
+    "The thread outlasted the day, with 0 replies. 8 urgent messages were late, too."
+  )
+}
