@@ -9,6 +9,10 @@ h2 { color: var(--anger); font-size: 2rem; outline: none }
 .buttons { display: grid; flex: 0 1 12rem; gap: 0.45rem }
 .buttons button { height: 2.6rem; font-weight: 700 }
 
+.part { padding: 1rem 1.4rem }
+h3 { font: 700 1.3rem var(--font-heading) }
+
 @media (width < 56rem) {
   .buttons { flex-grow: 1 }
+  .verdict, .part { padding: 0.8rem }
 }

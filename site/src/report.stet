@@ -4,11 +4,16 @@ import ./game
 import ./goals { Goals }
 import ./office { Office }
 import ./score { Score }
+import ./thread { Thread }
 import ./week { Day }
 
 pub view Report(day: Day, office: Office) {
   <main class="report">
     <Verdict day={day} office={office}/>
+    <section class="part sheet">
+      <h3>"The family tree"</h3>
+      <Thread office={office}/>
+    </section>
   </main>
 }
 

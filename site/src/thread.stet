@@ -1,0 +1,68 @@
+// The finished thread: its family tree, and a reader for whichever message is chosen.
+import extra/zoomable { Zoomable }
+import ./family { Node }
+import ./feed { Letter }
+import ./office { Office }
+import ./tree_picture { TreePicture }
+
+pub view Thread(office: Office) {
+  live nodes = family.tree_of(office.post)
+  var selected: Size = last_word(office)
+
+  // A narrower drawing has larger faces, once it's scaled to fit a phone.
+  var width = if Window.size().0 < 640 { 460.0 } else { 1000.0 }
+
+  <div class="thread">
+    <div>
+      <Zoomable label="The family tree" most={12.0}>
+        <TreePicture
+          office={office}
+          nodes={@nodes}
+          selected={@selected}
+          width={@width}
+          on.select={@selected = value}
+        />
+      </Zoomable>
+      <p class="muted">
+        "Each line joins a reply to the one message that set it off. Blue bands are pauses. Pick a face to read it."
+      </p>
+    </div>
+    if @nodes.first_where(node => node.id == @selected) is some(node) {
+      <Reader office={office} node={node}/>
+    }
+  </div>
+}
+
+fn last_word(office: Office) -> Size {
+  office.post.sent.find_last_where(message => message.is_in_thread()) else 0
+}
+
+// Reads like an email: the message itself, and then what it quotes, back to the opener.
+view Reader(office: Office, node: Node) {
+  ancestors = family.ancestry(office.post, node.id).reversed()
+
+  <aside aria-label="The chosen message" key={node.id} tabindex="0">
+    <div class="message" aria-live="polite">
+      <Letter office={office} id={node.id}/>
+      <p class="facts">{facts(office, node)}</p>
+    </div>
+    if ancestors.size > 1 {
+      <h3>"In reply to"</h3>
+      <ol>
+        for id in ancestors[1..] { <li><Letter office={office} id={id}/></li> }
+      </ol>
+    }
+  </aside>
+}
+
+fn facts(office: Office, node: Node) -> Text {
+  effect = if node.children == 0 {
+    "Nobody answered it."
+  } else {
+    "It got {node.children.with_noun("answer", "answers")}, and led to {node.descendants.with_noun("reply", "replies")} in all."
+  }
+
+  parent = node.parent else return "This started it all. {effect}"
+  size = office.post.bundle_size(office.post.sent[node.id].author, parent)
+  if size > 1 { "One answer to a bundle of {size}. {effect}" } else { effect }
+}

@@ -1,0 +1,15 @@
+svg { display: block; width: 100%; user-select: none }
+text { font-size: 11px; text-anchor: middle }
+
+.pause { fill: var(--pause); opacity: 0.13 }
+.hour { stroke: var(--edge); stroke-dasharray: 3 4 }
+.time { fill: var(--muted-foreground) }
+
+.link { fill: none; stroke: #e0968c }
+.lineage { fill: none; stroke: var(--ink) }
+
+.node { cursor: pointer }
+.node circle { fill: #fff; stroke: var(--anger); stroke-width: 4 }
+.dead-end circle { stroke: #b9ae9a }
+.node:hover circle, .chosen circle { fill: #ffe9a8; stroke: var(--ink); stroke-width: 7 }
+.name { fill: var(--ink); font-weight: 700; paint-order: stroke; stroke: var(--sheet); stroke-width: 3 }
