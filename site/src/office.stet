@@ -94,3 +94,10 @@ fn Office.send_errands(edit self) {
     @post.send_urgent(@plan.desk_of(errand.from), @plan.desk_of(errand.to), index)
   }
 }
+
+// Returns the office at the end of a day on which the mail was never paused.
+pub fn left_alone(plan: Plan) -> Office {
+  var office = Office(plan)
+  while office.ending is none { office.tick(false) }
+  office
+}

@@ -9,10 +9,11 @@ h2 { color: var(--anger); font-size: 2rem; outline: none }
 .buttons { display: grid; flex: 0 1 12rem; gap: 0.45rem }
 .buttons button { height: 2.6rem; font-weight: 700 }
 
-.part { padding: 1rem 1.4rem }
-h3 { font: 700 1.3rem var(--font-heading) }
+.details { display: grid; grid-template-columns: minmax(0, 1fr); gap: 0.8rem; padding: 0.6rem 1.4rem 1rem }
+.comparison { margin-bottom: 0.6rem; font-size: 1.05rem }
+.comparison b { color: var(--anger) }
 
 @media (width < 56rem) {
   .buttons { flex-grow: 1 }
-  .verdict, .part { padding: 0.8rem }
+  .verdict, .details { padding: 0.8rem }
 }

@@ -1,8 +1,10 @@
 // What the player sees once the day is over.
+import widgets/tabs
 import ./clock { time_of_day }
 import ./game
 import ./goals { Goals }
-import ./office { Office }
+import ./deliveries { Deliveries }
+import ./office { Office, left_alone }
 import ./score { Score }
 import ./thread { Thread }
 import ./week { Day }
@@ -10,11 +12,46 @@ import ./week { Day }
 pub view Report(day: Day, office: Office) {
   <main class="report">
     <Verdict day={day} office={office}/>
-    <section class="part sheet">
-      <h3>"The family tree"</h3>
-      <Thread office={office}/>
-    </section>
+    <Details office={office}/>
   </main>
+}
+
+table Detail | title: Str {
+  tree       | "Family tree"
+  outline    | "Outline"
+  unchecked  | "Without you"
+  urgent     | "Urgent mail"
+}
+
+view Details(office: Office) {
+  var shown = Detail.tree
+  live unchecked = left_alone(office.plan)
+
+  <section class="details sheet">
+    <tabs.Tabs
+      id="details"
+      aria-label="The day in detail"
+      items={Detail.all}
+      selected={@shown}
+      on.select={@shown = value}
+    >
+      view label(detail) { {detail.title} }
+    </tabs.Tabs>
+    <tabs.Panel id="details">
+      match @shown {
+        :tree | :outline => <Thread office={office} is_outline={@shown == :outline}/>
+        :unchecked => {
+          <p class="comparison">
+            "With nobody at the button, there would have been "
+            <b>"{Score(@unchecked).replies} replies"</b>
+            " by 17:00. You had {Score(office).replies}."
+          </p>
+          <Thread office={@unchecked}/>
+        }
+        :urgent => <Deliveries office={office}/>
+      }
+    </tabs.Panel>
+  </section>
 }
 
 view Verdict(day: Day, office: Office) {

@@ -55,3 +55,16 @@ test "pressing the space bar as the day ends doesn't skip the report" {
     "The thread outlasted the day, with 0 replies. 8 urgent messages were late, too."
   )
 }
+
+// The three are due on ticks 140, 270 and 380, and arrive on 151, 190 and 311.
+test "the table of urgent mail says how early or late each one was" {
+  tab = start_day("Monday")
+  wait(2450ms)
+  hold_space(tab, 5s)
+  wait(6.5s)
+  hold_space(tab, 1.5s)
+  wait(2s)
+  tab.click("Urgent mail")
+  expect tab.texts(css("td .badge")) == ["0.6 s late", "4.0 s to spare", "3.5 s to spare"]
+  expect tab.is_visible("Sign the lease") and tab.is_visible("12:10")
+}

@@ -3,33 +3,42 @@ import extra/zoomable { Zoomable }
 import ./family { Node }
 import ./feed { Letter }
 import ./office { Office }
+import ./outline { Outline }
 import ./tree_picture { TreePicture }
 
-pub view Thread(office: Office) {
+pub view Thread(office: Office, is_outline: Bool = false) {
   live nodes = family.tree_of(office.post)
   var selected: Size = last_word(office)
 
-  // A narrower drawing has larger faces, once it's scaled to fit a phone.
-  var width = if Window.size().0 < 640 { 460.0 } else { 1000.0 }
-
   <div class="thread">
-    <div>
-      <Zoomable label="The family tree" most={12.0}>
-        <TreePicture
-          office={office}
-          nodes={@nodes}
-          selected={@selected}
-          width={@width}
-          on.select={@selected = value}
-        />
-      </Zoomable>
-      <p class="muted">
-        "Each line joins a reply to the one message that set it off. Blue bands are pauses. Pick a face to read it."
-      </p>
-    </div>
+    if is_outline {
+      <Outline office={office} nodes={@nodes} selected={@selected} on.select={@selected = value}/>
+    } else {
+      <Drawing office={office} nodes={@nodes} selected={@selected} on.select={@selected = value}/>
+    }
     if @nodes.first_where(node => node.id == @selected) is some(node) {
       <Reader office={office} node={node}/>
     }
+  </div>
+}
+
+view Drawing(office: Office, nodes: [Node], selected: Size, on.select: Size) {
+  // A narrower drawing has larger faces, once it's scaled to fit a phone.
+  var width = if Window.size().0 < 640 { 460.0 } else { 1000.0 }
+
+  <div>
+    <Zoomable label="The family tree" most={12.0}>
+      <TreePicture
+        office={office}
+        nodes={nodes}
+        selected={selected}
+        width={@width}
+        on.select={on.select(value)}
+      />
+    </Zoomable>
+    <p class="muted">
+      "Each line joins a reply to the one message that set it off. Blue bands are pauses. Pick a face to read it."
+    </p>
   </div>
 }
 

@@ -38,3 +38,27 @@ test "a reply to a bundle hangs from the last message in it" {
     expect tab.count(css(".link[d='{path}']")) == 1
   }
 }
+
+test "the outline nests the same replies, and the keys choose one" {
+  tab = start_day("Monday")
+  win_monday(tab)
+  tab.click("Outline")
+  expect tab.count(css("[role=treeitem][aria-level='1']")) == 1
+  expect tab.count(css("[role=treeitem][aria-level='2']")) == 6
+  tab.press_in(css("[role=tree]"), "up")
+  tab.press("enter")
+  expect tab.texts(css("aside b")) == ["Dev", "Maud"]
+  tab.click("Family tree")
+  expect tab.texts(css(".chosen .name")) == ["Dev"]
+}
+
+test "the day without the player has a tree of its own" {
+  tab = start_day("Monday")
+  win_monday(tab)
+  tab.click("Without you")
+  expect tab.has_text(css(".comparison"), "would have been 110 replies by 17:00. You had 6.")
+  expect tab.count(css(".node")) == 111 and tab.count(css(".link")) == 110
+  expect tab.count(css(".thread .pause")) == 0
+  tab.click("Family tree")
+  expect tab.count(css(".node")) == 7
+}
