@@ -8,8 +8,9 @@ nav { display: flex; gap: 0.3rem }
 nav button { display: grid; justify-items: center; padding: 0.3rem 0.8rem; border-radius: var(--radius); font-weight: 600; line-height: 1.2 }
 nav button:hover { background: var(--edge) }
 nav button[aria-current="true"] { background: var(--ink); color: #fff }
+.stars { --star-size: 0.8rem; display: flex; gap: 1px; margin-top: 2px }
 
-.game { display: grid; grid-template: minmax(0, 1fr) / minmax(0, 1fr) 21.5rem; gap: 1rem; height: max(100dvh - 5.4rem, 30rem) }
+.game { display: grid; grid-template: minmax(0, 1fr) / minmax(0, 1fr) 21.5rem; gap: 1rem; height: max(100dvh - 5.1rem, 30rem) }
 aside { display: flex; flex-direction: column; gap: 0.7rem; min-height: 0 }
 
 @media (width < 56rem) {

@@ -2,8 +2,10 @@
 import ./briefing { Briefing }
 import ./feed { Feed, UrgentQueue }
 import ./game
+import ./goals { Star }
 import ./hold_button { HoldButton }
 import ./report { Report }
+import ./saved
 import ./stage { Stage }
 import ./week { Day }
 
@@ -35,8 +37,18 @@ view Game() {
 view Days() {
   <nav aria-label="Days">
     for day in Day.all {
-      <button class="plain" aria-current={day == game.day} on.click={game.choose(day)}>
+      stars = saved.best_stars(day)
+      <button
+        class="plain"
+        aria-label={day.title}
+        aria-description="{stars} of 3 stars"
+        aria-current={day == game.day}
+        on.click={game.choose(day)}
+      >
         {day.title}
+        <span class="stars">
+          for index in 0..3 { <Star is_lit={index < stars}/> }
+        </span>
       </button>
     }
   </nav>

@@ -2,6 +2,7 @@
 import ./button { Button, Grip }
 import ./clock
 import ./office { Office }
+import ./saved
 import ./score { Score }
 import ./week { Day }
 
@@ -14,9 +15,9 @@ const longest_frame_ms = 200.0
 // the end of the day, and to let go of the button before the report comes.
 pub type Phase = briefing | playing | closing | report
 
-pub var day = Day.monday
+pub var day = saved.first_day_to_win()
 pub var phase = Phase.briefing
-pub var office = preview_of(Day.monday)
+pub var office = preview_of(saved.first_day_to_win())
 
 // How far the screen is between this tick and the next, from 0 to 1.
 pub var tick_fraction = 0.0
@@ -79,7 +80,9 @@ fn tick() {
     if @office.ending is not none { @office = Office(@day.plan()) }
   } else if @phase == :playing {
     @office.tick(@button.pauses_next_tick())
-    if @office.ending is not none { @phase = :closing }
+    if @office.ending is none { return }
+    saved.keep_best(@day, @current_score.stars(@day))
+    @phase = :closing
   }
 }
 
