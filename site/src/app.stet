@@ -2,19 +2,14 @@
 import ./briefing { Briefing }
 import ./feed { Feed, UrgentQueue }
 import ./game
-import ./goals { Star }
+import ./header { Header }
 import ./hold_button { HoldButton }
 import ./report { Report }
-import ./saved
 import ./stage { Stage }
-import ./week { Day }
 
 view Page() {
   <div class="page light" on.keydown={press_key(event)} on.keyup={release_key(event)}>
-    <header>
-      <h1>"Please Stop Replying All"</h1>
-      <Days/>
-    </header>
+    <Header/>
     if game.phase == :report { <Report day={game.day} office={game.office}/> } else { <Game/> }
   </div>
 }
@@ -34,29 +29,13 @@ view Game() {
   </main>
 }
 
-view Days() {
-  <nav aria-label="Days">
-    for day in Day.all {
-      stars = saved.best_stars(day)
-      <button
-        class="plain"
-        aria-label={day.title}
-        aria-description="{stars} of 3 stars"
-        aria-current={day == game.day}
-        on.click={game.choose(day)}
-      >
-        {day.title}
-        <span class="stars">
-          for index in 0..3 { <Star is_lit={index < stars}/> }
-        </span>
-      </button>
-    }
-  </nav>
-}
-
 // During play the space bar is the pause button, whatever has the focus.
 fn press_key(event: KeyEvent) {
-  if event.key != " " { return }
+  if event.key != " " {
+    header.run_shortcut(event)
+    return
+  }
+
   is_in_play = game.phase is :playing | :closing
 
   // A space bar that's still down from the game mustn't scroll the report away.

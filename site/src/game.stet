@@ -1,9 +1,11 @@
 // The page's state: which day it is, how that's going, and the clock that drives it.
 import ./button { Button, Grip }
 import ./clock
+import ./cues
 import ./office { Office }
 import ./saved
 import ./score { Score }
+import ./sound
 import ./week { Day }
 
 const tick_ms = 1000.0 / F64(clock.ticks_per_second)
@@ -80,6 +82,7 @@ fn tick() {
     if @office.ending is not none { @office = Office(@day.plan()) }
   } else if @phase == :playing {
     @office.tick(@button.pauses_next_tick())
+    for cue in cues.cues_of(@office) { sound.play(cue) }
     if @office.ending is none { return }
     saved.keep_best(@day, @current_score.stars(@day))
     @phase = :closing

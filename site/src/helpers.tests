@@ -7,6 +7,9 @@ pub const hold_button = "Hold to pause the mail"
 pub fn start_day(day: Str) -> BrowserTab {
   tab = open_tab("/")
   tab.set_frame_rate(20)
+
+  // Sound needs Chromium, which is much slower than the simulated browser.
+  tab.click("Mute")
   tab.click(day)
   tab.click("Start {day}")
   wait(60ms)

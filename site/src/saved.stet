@@ -23,3 +23,8 @@ pub fn keep_best(day: Day, stars: Int) {
 pub fn first_day_to_win() -> Day {
   Day.all.first_where(day => best_stars(day) == 0) else :monday
 }
+
+live mute_setting = storage.slot("is_muted", false)
+pub live is_muted = @mute_setting.value
+
+pub fn toggle_mute() { @mute_setting.set(not @is_muted) }

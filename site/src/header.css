@@ -1,0 +1,14 @@
+header { display: flex; flex-wrap: wrap; align-items: center; gap: 0.4rem 0.8rem }
+h1 { flex: 1; font-size: 1.75rem; white-space: nowrap }
+
+nav { display: flex; gap: 0.3rem }
+nav button { display: grid; justify-items: center; padding: 0.3rem 0.8rem; border-radius: var(--radius); font-weight: 600; line-height: 1.2 }
+nav button:hover { background: var(--edge) }
+nav button[aria-current="true"] { background: var(--ink); color: #fff }
+.stars { --star-size: 0.8rem; display: flex; gap: 1px; margin-top: 2px }
+
+@media (width < 56rem) {
+  h1 { font-size: 1.35rem }
+  nav { order: 1; width: 100% }
+  nav button { flex: 1; padding-inline: 0.2rem; font-size: 0.8rem }
+}

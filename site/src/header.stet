@@ -1,0 +1,75 @@
+// The bar at the top of the page, and the shortcuts for its buttons.
+import icons { Icon }
+import widgets/shortcuts { Command }
+import widgets/tooltips { Tooltips }
+import ./game
+import ./goals { Star }
+import ./saved
+import ./week { Day }
+
+type Shortcut = restart | mute
+
+live commands = [
+  Command { id: Shortcut.restart, label: "Start the day over", keys: "r" },
+  Command { id: Shortcut.mute, label: "Mute", keys: "m" },
+]
+
+var listener = shortcuts.Listener()
+
+pub fn run_shortcut(event: KeyEvent) {
+  if event.repeat { return }
+  match @listener.press(event, @commands) else return {
+    :restart => if game.phase is :playing | :closing { game.start() }
+    :mute => saved.toggle_mute()
+  }
+}
+
+pub view Header() {
+  <header>
+    <h1>"Please Stop Replying All"</h1>
+    <Days/>
+    <div>
+      <button
+        class="ghost icon"
+        aria-label="Start the day over"
+        data-tip="Start the day over"
+        data-tip-keys="R"
+        disabled={game.phase is not :playing | :closing}
+        on.click={game.start()}
+      >
+        <Icon name={icons.rotate_ccw}/>
+      </button>
+      <button
+        class="ghost icon"
+        aria-label="Mute"
+        data-tip="Mute"
+        data-tip-keys="M"
+        aria-pressed={saved.is_muted}
+        on.click={saved.toggle_mute()}
+      >
+        <Icon name={if saved.is_muted { icons.volume_x } else { icons.volume_2 }}/>
+      </button>
+    </div>
+    <Tooltips/>
+  </header>
+}
+
+view Days() {
+  <nav aria-label="Days">
+    for day in Day.all {
+      stars = saved.best_stars(day)
+      <button
+        class="plain"
+        aria-label={day.title}
+        aria-description="{stars} of 3 stars"
+        aria-current={day == game.day}
+        on.click={game.choose(day)}
+      >
+        {day.title}
+        <span class="stars">
+          for index in 0..3 { <Star is_lit={index < stars}/> }
+        </span>
+      </button>
+    }
+  </nav>
+}
