@@ -29,11 +29,11 @@ pub fn play_rhythm(day: Day, rhythm: [u8]) -> Office {
 
 // Plays as the page advises, with a human's margins: it lets go half a second before a deadline,
 // and needs three tenths of a second to press again.
-pub fn play_carefully(day: Day) -> Office {
-  var office = Office(day.plan()), hands_off_until = 30
+pub fn play_carefully(day: Day, from: Int = 30) -> Office {
+  var office = Office(day.plan()), hands_off_until = from
   while office.ending is none {
     if score.urgent_mail(office).any(urgent => not urgent.is_delivered and urgent.spare <= 10) {
-      hands_off_until = office.post.now + 6
+      hands_off_until = max(hands_off_until, office.post.now + 6)
     }
 
     office.tick(office.post.now >= hands_off_until and is_worth_holding(office))

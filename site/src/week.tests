@@ -39,3 +39,7 @@ test "the CEO is on all four lists, as Friday's briefing says" {
   plan = Day.friday.plan()
   expect plan.rugs.count(rug => plan.is_on(rug, plan.desk_of(:boss))) == 4
 }
+
+test "a storm in full swing can still be broken" {
+  expect Score(play_carefully(each(Day.all), from: each(120, 240, 360, 480))).is_won()
+}
