@@ -1,5 +1,4 @@
-.envelope, .flap { fill: #fff; stroke: var(--outline, var(--anger)); stroke-width: 1.8; stroke-linejoin: round }
-.flap { fill: none }
+.envelope { fill: #fff; stroke: var(--outline, var(--anger)); stroke-width: 1.8; stroke-linejoin: round }
 text { font-size: 15px; font-weight: 700; text-anchor: middle }
 
 .pile { --outline: var(--pause) }

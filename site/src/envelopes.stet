@@ -5,6 +5,7 @@ import ./office { Office }
 import ./score { Urgent }
 import ./traffic
 
+const envelope_shape = "M-14-9.5h28v19h-28ZM14-9.5L0 2L-14-9.5"
 const tallest_pile = 6
 
 // The ticks for which a delivery stays on the screen.
@@ -29,20 +30,19 @@ pub view Mail(office: Office, fraction: F64) {
   }
 }
 
+// A storm has over a hundred of these on every frame, so each is a single element.
 view Flights(office: Office, fraction: F64) {
-  for flight in traffic.flights(office, fraction) key "{flight.id}-{flight.desk}" {
-    <g
-      class="flight"
+  for flight in traffic.flights(office, fraction) key (flight.id, flight.desk) {
+    <path
+      class="envelope flight"
+      d={envelope_shape}
       transform="translate({flight.place.x} {flight.place.y}) rotate({flight.tilt}) scale({flight.scale})"
-    >
-      <Envelope/>
-    </g>
+    />
   }
 }
 
-pub view Envelope() {
-  <rect class="envelope" x="-14" y="-9.5" width="28" height="19" rx="2.5"/>
-  <path class="flap" d="M-13-8L0 2L13-8"/>
+view Envelope() {
+  <path class="envelope" d={envelope_shape}/>
 }
 
 pub view Pile(size: Int, would_provoke: Bool) {

@@ -1,4 +1,4 @@
-.floor { display: block; width: 100%; height: 100%; user-select: none }
+.floor { display: block; width: 100%; height: 100%; user-select: none; text-rendering: geometricPrecision }
 
 .list-0 { color: #1f8a80 }
 .list-1 { color: #7a58c9 }
