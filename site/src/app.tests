@@ -102,6 +102,7 @@ test "a pile is red while it would make its reader reply" {
   wait(2s)
   expect tab.count(css(".provoking")) == 1 and tab.count(css(".tray-tom .provoking")) == 1
   wait(1s)
+  expect tab.texts(css(".coach")) == ["It's safe to let go."]
   expect tab.count(css(".provoking")) == 0 and tab.count(css(".tray-tom .pile")) == 1
 }
 

@@ -28,7 +28,7 @@ view HowToPlay() {
       </svg>
       <p>
         <b>"Each delivery fills a dot. "</b>
-        "When they're all full, that person replies to everyone on their lists. Quiet makes the dots fade."
+        "When they're all full, that person replies to everyone on their lists. A dot fades after 4 quiet seconds."
       </p>
     </li>
     <li>

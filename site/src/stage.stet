@@ -1,5 +1,6 @@
 // The office, with the day's figures above it and its timeline below.
 import ./clock { in_seconds, time_of_day }
+import ./coach
 import ./floor { Floor }
 import ./game
 import ./timeline { Timeline }
@@ -10,6 +11,12 @@ pub view Stage() {
     <div class="picture">
       <Floor office={game.office} tick_fraction={game.tick_fraction}/>
       if game.phase == :closing { <Stamp/> }
+    </div>
+    <div class="captions">
+      <p class="coach">
+        if game.phase != :briefing { "{coach.advice(game.office, game.is_holding)}" }
+      </p>
+      <timeline.Key/>
     </div>
     <Timeline office={game.office}/>
   </section>

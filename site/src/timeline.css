@@ -9,3 +9,10 @@ text { fill: var(--muted-foreground); font-size: 11px; text-anchor: middle }
 .errand.done { fill: var(--good) }
 .errand.late { fill: var(--anger) }
 .needle { fill: var(--ink) }
+
+.key { display: flex; flex: none; gap: 0.8rem; margin: 0; padding: 0; color: var(--muted-foreground); font-size: 0.78rem; list-style: none }
+.key li::before { content: ""; display: inline-block; width: 0.6rem; height: 0.6rem; margin-inline-end: 0.3rem; border-radius: 2px; background: var(--swatch) }
+
+@media (width < 56rem) {
+  .key { display: none }
+}

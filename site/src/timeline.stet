@@ -30,6 +30,14 @@ pub view Timeline(office: Office) {
   </svg>
 }
 
+pub view Key() {
+  <ul class="key" aria-hidden="true">
+    <li style.--swatch="var(--anger)">"replies"</li>
+    <li style.--swatch="#b9c3e8">"pauses"</li>
+    <li style.--swatch="#f0ad00">"urgent mail"</li>
+  </ul>
+}
+
 view Hours() {
   for tick in 0..=closing_time by ticks_per_hour {
     <text x="{percent(tick)}%" y={baseline + 15}>{time_of_day(tick)}</text>

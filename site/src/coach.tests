@@ -1,0 +1,39 @@
+import ./week { Day }
+
+// Returns each new piece of advice on a Monday that's paused from tick 51 to `last_paused`.
+fn advice_given(last_paused: Int) -> List<(Int, Text)> {
+  var office = Office(Day.monday.plan()), given = List<(Int, Text)>()
+  for tick in 1..=last_paused + 1 {
+    is_holding = 50 < tick <= last_paused
+    office.tick(is_holding)
+    words = advice(office, is_holding)
+    if not (given.last() is some((_, last)) and last == words) { given.push((tick, words)) }
+  }
+
+  given
+}
+
+test "the advice follows the first wave, from the opener to the lull" {
+  expect advice_given(125) == [
+    (1, "There's mail about the mug in the air."),
+    (20, "4 people are typing. Hold, to catch what they send."),
+    (45, "3 people are typing. Hold, to catch what they send."),
+    (49, "2 people are typing. Hold, to catch what they send."),
+    (51, "2 people are still typing."),
+    (55, "1 person is still typing."),
+    (75, "There's mail about the mug in the air."),
+    (95, "Letting go now would set off 1 reply."),
+    (99, "It's safe to let go."),
+    (120, "Let go! Urgent mail can't wait."),
+    (126, "Quiet for now, but Bea is back at 11:00 with something to say."),
+  ]
+}
+
+test "when it says that it's safe, letting go sets nobody off" (day: Day, from: u8, length: u8) {
+  var office = Office(day.plan())
+  for tick in 0..Int(from) + length { office.tick(tick >= from) }
+  if advice(office, true) != "It's safe to let go." { return }
+  writing = office.workers.count(worker => worker.draft is not none)
+  office.tick(false)
+  expect office.workers.count(worker => worker.draft is not none) == writing
+}
