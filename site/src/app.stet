@@ -8,7 +8,7 @@ import ./report { Report }
 import ./stage { Stage }
 
 view Page() {
-  <div class="page light" on.keydown={press_key(event)} on.keyup={release_key(event)}>
+  <div id="top" class="page light" on.keydown={press_key(event)} on.keyup={release_key(event)}>
     <Header/>
     if game.phase == :report { <Report day={game.day} office={game.office}/> } else { <Game/> }
   </div>

@@ -1,4 +1,4 @@
-import test_tabs { css, open_tab, wait }
+import test_tabs { css, open_blank_tab, open_tab, wait }
 import ./helpers { figures, hold_button, hold_space, start_day }
 
 with test_tabs
@@ -115,4 +115,30 @@ test "urgent mail counts down, and is late if it's held too long" {
   expect tab.texts(css(".floor .urgent")) == ["0.0 s"] and figures(tab)[2] == "0"
   wait(50ms)
   expect tab.texts(css(".floor .urgent")) == ["LATE"] and figures(tab)[2] == "1"
+}
+
+test "on a small screen, the office, the button and the urgent mail all show at once" {
+  (width, height) = each((375, 660), (844, 390), (768, 1024))
+  tab = open_tab("/")
+  tab.resize(width, height)
+  tab.click("Friday")
+  tab.scroll_by(css("html"), 0, 300)
+  tab.click("Start Friday")
+  expect not tab.overflows_horizontally(css("html"))
+  for part in [css(".floor"), css(".hold"), css(".queue")] {
+    box = tab.bounding_box(part)
+    expect box.y >= 0.0 and box.y + box.height <= F64(height)
+  }
+}
+
+test "a finger holds the button too" {
+  tab = open_blank_tab()
+  tab.add_touch_screen()
+  tab.visit("/")
+  tab.tap("Start Monday")
+  tab.finger_down(hold_button, 20.0, 20.0)
+  tab.finger_move(hold_button, 20.0, -60.0)
+  expect tab.is_visible("Mail is paused")
+  tab.finger_up()
+  expect tab.is_visible("Hold to pause")
 }

@@ -27,6 +27,8 @@ ul { display: grid; align-content: start; gap: 0.6rem; margin: 0; padding: 0; li
 .letter small { margin-inline-start: 0.45rem; color: var(--muted-foreground) }
 .letter .held { padding: 0.05rem 0.45rem; border-radius: 1rem; background: var(--pause); color: #fff }
 
-@media (width < 56rem) {
+@media (width < 56rem) and (orientation: portrait) {
+  /* Below the button, the player's thumb would hide it. */
+  .queue { order: -1; height: 4.6rem }
   .feed { flex: none; height: 14rem }
 }

@@ -8,3 +8,8 @@
 .rug { fill: currentColor; fill-opacity: 0.11; stroke: currentColor; stroke-opacity: 0.65; stroke-width: 2.5 }
 .label rect { fill: currentColor }
 .label text { fill: #fff; font-size: 14px; font-weight: 700; text-anchor: middle }
+
+/* Where the button is under the office, this leaves room for it and the urgent mail. */
+@media (width < 56rem) and (orientation: portrait) {
+  .floor { max-height: max(100dvh - 27rem, 11rem) }
+}

@@ -46,6 +46,9 @@ pub fn start() {
   @tick_fraction = 0.0
   @button = Button()
   @phase = :playing
+
+  // On a small screen, the player may have scrolled down to read.
+  Window.scroll_to("top")
 }
 
 pub fn press(grip: Grip) { @button.press(grip) }

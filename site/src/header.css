@@ -9,6 +9,10 @@ nav button[aria-current="true"] { background: var(--ink); color: #fff }
 
 @media (width < 56rem) {
   h1 { font-size: 1.35rem }
-  nav { order: 1; width: 100% }
-  nav button { flex: 1; padding-inline: 0.2rem; font-size: 0.8rem }
+  nav button { padding-inline: 0.4rem; font-size: 0.8rem }
+}
+
+@media (width < 42rem) {
+  nav { order: 1; width: 100%; gap: 0 }
+  nav button { flex: 1; padding-inline: 0.2rem }
 }

@@ -20,6 +20,10 @@
 .hold[aria-pressed="true"] { background: #1b2f80; box-shadow: 0 1px 0 #101c50; translate: 0 6px }
 .hold :global(svg) { width: 2.3rem; height: 2.3rem; fill: currentColor }
 
-span { display: grid; width: 11.5rem; text-align: start }
+span { display: grid; width: 11.5rem; min-width: 0; text-align: start }
 strong { font-size: 1.45rem; line-height: 1.2 }
 small { color: #d5ddff; font-size: 0.85rem }
+
+@media (width < 56rem) and (orientation: portrait) {
+  .hold { height: 4.8rem }
+}

@@ -16,3 +16,7 @@ text { fill: var(--muted-foreground); font-size: 11px; text-anchor: middle }
 @media (width < 56rem) {
   .key { display: none }
 }
+
+@media (height < 30rem) {
+  .timeline { display: none }
+}

@@ -10,7 +10,7 @@ const margin = 40.0
 const top = 30.0
 
 // The zoom buttons sit in this.
-const bottom = 44.0
+const bottom = 56.0
 
 // The rows shrink to fit this height, so that the whole tree shows until it's zoomed.
 const usual_height = 440.0
