@@ -1,5 +1,5 @@
 import test_tabs { css, open_blank_tab, open_tab, wait }
-import ./helpers { figures, hold_button, hold_space, start_day }
+import ./helpers { figures, hold_button, hold_space, start_day, win_monday }
 
 with test_tabs
 
@@ -141,4 +141,11 @@ test "a finger holds the button too" {
   expect tab.is_visible("Mail is paused")
   tab.finger_up()
   expect tab.is_visible("Hold to pause")
+}
+
+test "random clicks and keys never break the page" {
+  set_time_limit(120s)
+  tab = start_day("Monday")
+  win_monday(tab)
+  tab.run_random_steps(40)
 }

@@ -1,16 +1,18 @@
 // What the player reads before a day begins.
+import ./clock { ticks_per_second }
 import ./desk { Desk }
 import ./envelopes { Pile, UrgentLetter }
 import ./game
 import ./goals { Goals }
 import ./plan { Errand }
 import ./score { Urgent }
-import ./worker { Seat, Worker }
+import ./week { Day }
+import ./worker { Seat, Worker, calming_ticks }
 
 pub view Briefing() {
   <section class="briefing sheet" key={game.day.name}>
     <hgroup>
-      <p>"Day {Int(game.day) + 1} of 5"</p>
+      <p>"Day {Int(game.day) + 1} of {Day.all.size}"</p>
       <h2>{game.day.headline}</h2>
     </hgroup>
     <p>{game.day.briefing()}</p>
@@ -27,14 +29,14 @@ view HowToPlay() {
         <Desk worker={Worker(Seat { person: :kofi, marks: 2 })} is_away={false}/>
       </svg>
       <p>
-        <b>"Each delivery fills a dot. "</b>
-        "When they're all full, that person replies to everyone on their lists. A dot fades after 4 quiet seconds."
+        <b>"Mug mail fills a dot. "</b>
+        "When they're all full, that person replies to everyone on their lists. A dot fades after {calming_ticks / ticks_per_second} quiet seconds."
       </p>
     </li>
     <li>
       <svg viewBox="-30 -46 68 68" aria-hidden="true"><Pile size={4} would_provoke={false}/></svg>
       <p>
-        <b>"Hold to pause the mail. "</b>
+        <b>"Hold the button or Space to pause. "</b>
         "A whole bundle fills just one dot. A red bundle will still set someone off, so let them cool."
       </p>
     </li>

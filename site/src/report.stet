@@ -86,7 +86,7 @@ fn summary(day: Day, office: Office, score: Score) -> Text {
     advice = if score.late > 0 {
       "{late} late, too."
     } else {
-      "Try holding while people type, so that their replies land together."
+      "Hold while people type, and keep holding until the red bundles turn blue."
     }
 
     return "The thread outlasted the day, with {replies}. {advice}"

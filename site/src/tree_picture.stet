@@ -67,8 +67,10 @@ pub view TreePicture(office: Office, nodes: [Node], selected: Size, width: F64, 
         stroke-width={1.5 + @scale.radius / 7.0}
       />
     }
+    // These are for the pointer. The keyboard picks a message in the outline.
     for node in nodes {
       <g
+        role="presentation"
         class="node node-{node.id}"
         class.chosen={node.id == selected}
         class.dead-end={node.children == 0}
