@@ -41,8 +41,18 @@ pub fn Office.tick(edit self, is_paused: Bool) {
     @workers[desk].marks <= old @workers[desk].marks or @post.has_new_mail(desk)
   }
 
+  // However large a bundle is, it leaves at most one mark.
+  claim every desk in 0..@workers.size { @workers[desk].marks <= old @workers[desk].marks + 1 }
+
+  // What has been sent is never dropped or changed.
+  claim @post.sent.size >= old @post.sent.size
+  claim every id, message in old @post.sent { @post.sent[id] == message }
+
   // The button does what it says: nothing arrives while it's held, until the office closes.
   claim if is_paused and @post.now < closing_time { @post.inboxes == old @post.inboxes }
+
+  // And once it's let go, nothing is kept waiting.
+  claim if not is_paused { @post.is_holding_nothing() }
 
   if @ending is not none { return }
   @holds.push(is_paused)
@@ -66,6 +76,7 @@ fn Office.read_mail(edit self) {
   // Nobody has replied yet on this tick, so what has just arrived is an unanswered bundle.
   proved require every message in @post.sent { message.sent_at < @post.now }
   claim @post == old @post and @ending == old @ending
+  claim every desk in 0..@workers.size { @workers[desk].marks <= old @workers[desk].marks + 1 }
   claim every desk in 0..@workers.size {
     @workers[desk].marks <= old @workers[desk].marks or @post.has_new_mail(desk)
   }
@@ -77,6 +88,7 @@ fn Office.read_mail(edit self) {
 
 fn Office.send_replies(edit self) {
   proved require @ending is none
+  claim if (old @post).is_holding_nothing() { @post.is_holding_nothing() }
   claim @ending is none and @post.now == old @post.now
   claim @post.inboxes == old @post.inboxes and @post.delivered_at == old @post.delivered_at
   claim every desk in 0..@workers.size { @workers[desk].marks <= old @workers[desk].marks }
@@ -88,6 +100,7 @@ fn Office.send_replies(edit self) {
 
 fn Office.send_errands(edit self) {
   proved require @ending is none
+  claim if (old @post).is_holding_nothing() { @post.is_holding_nothing() }
 
   for index, errand in @plan.errands {
     if errand.sent_at != @post.now { continue }

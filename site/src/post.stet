@@ -20,6 +20,9 @@ pub type Post {
   claim every later in 0..@sent.size {
     every earlier in 0..later { @sent[earlier].sent_at <= @sent[later].sent_at }
   }
+  claim every later in 0..@delivered_at.size {
+    every earlier in 0..later { @delivered_at[earlier] <= @delivered_at[later] }
+  }
   // Nothing is lost: an inbox has every delivered message that's for its desk, and no others.
   claim every desk in 0..@inboxes.size {
     every id in 0..@delivered_at.size {
@@ -73,6 +76,10 @@ pub fn Post.is_idle(self) -> Bool { @delivered_at.size == @sent.size }
 // Whether a message has had time to cross the office. If it's undelivered, it's being held.
 pub fn Post.has_landed(self, id: Size) -> Bool { @sent[id].sent_at + flight_ticks <= @now }
 
+pub spec fn Post.is_holding_nothing(self) -> Bool {
+  every id in @delivered_at.size..@sent.size { @now < @sent[id].sent_at + flight_ticks }
+}
+
 pub fn Post.send_urgent(edit self, author: Size, to: Size, errand: Size) {
   @sent.push(Message { author, kind: :urgent(to, errand), sent_at: @now })
 }
@@ -102,6 +109,7 @@ pub spec fn Post.has_new_mail(self, desk: Size) -> Bool {
 
 // Returns the newest message of the thread that reached this desk on this very tick.
 pub fn Post.just_received(self, desk: Size) -> Size? {
+  claim (result is not none) == @has_new_mail(desk)
   claim if result is some(id) {
     @inboxes[desk].has(id) and @sent[id].is_in_thread() and @delivered_at[id] == @now
   }
@@ -126,9 +134,7 @@ pub fn Post.tick(edit self, is_paused: Bool) {
     @delivered_at == old @delivered_at and @inboxes == old @inboxes
   }
 
-  claim if not is_paused {
-    every id in @delivered_at.size..@sent.size { not @has_landed(id) }
-  }
+  claim if not is_paused { @is_holding_nothing() }
 
   @now += 1
   if is_paused { return }
