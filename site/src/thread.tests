@@ -1,4 +1,4 @@
-import test_tabs { css, wait }
+import test_tabs { BrowserTab, css, wait }
 import ./helpers { start_day, win_monday }
 
 with test_tabs
@@ -61,4 +61,26 @@ test "the day without the player has a tree of its own" {
   expect tab.count(css(".thread .pause")) == 0
   tab.click("Family tree")
   expect tab.count(css(".node")) == 7
+}
+
+fn place_of(tab: BrowserTab, id: Int) -> (F64, F64) {
+  transform = tab.attribute(css(".node-{id}"), "transform") else ""
+  numbers = transform
+    .replace("translate(", "")
+    .replace(")", "")
+    .words()
+    .list()
+    .filter_map(word => word.to_float())
+  (numbers[0], numbers[1])
+}
+
+// The drawing has 920 units for the day's 311 ticks, after a margin of 40. Gary wrote on tick 45,
+// and the first pause was from tick 50 to 110.
+test "faces and pauses are drawn at their times, and a line ends at its reply" {
+  tab = start_day("Monday")
+  win_monday(tab)
+  (maud, gary) = (place_of(tab, 0), place_of(tab, 2))
+  expect maud.0 == 40.0 and gary.0.round() == 173.0 and gary.1 != maud.1
+  expect tab.count(css(".link[d^='M{maud.0} {maud.1}V'][d$=' {gary.1}H{gary.0}']")) == 1
+  expect tab.count(css(".thread .pause[x^='187.9'][width^='177.4']")) == 1
 }

@@ -43,3 +43,6 @@ test "the CEO is on all four lists, as Friday's briefing says" {
 test "a storm in full swing can still be broken" {
   expect Score(play_carefully(each(Day.all), from: each(120, 240, 360, 480))).is_won()
 }
+
+// These totals were worked out by a separate model of the rules.
+expect Day.all.map(day => Score(play_holds(day, [])).replies) == [110, 147, 218, 263, 415]
