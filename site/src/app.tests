@@ -141,6 +141,12 @@ test "a finger holds the button too" {
   expect tab.is_visible("Mail is paused")
   tab.finger_up()
   expect tab.is_visible("Hold to pause")
+
+  // A touch that's interrupted, as by a call, lets go as well.
+  tab.finger_down(hold_button, 20.0, 20.0)
+  expect tab.is_visible("Mail is paused")
+  tab.cancel_touch()
+  expect tab.is_visible("Hold to pause")
 }
 
 test "random clicks and keys never break the page" {

@@ -19,6 +19,7 @@ test "urgent mail is listed until it's delivered" {
   tab.key_down("space")
   wait(4s)
   expect tab.texts(css(".errand b")) == ["Approve payroll"]
+  expect tab.texts(css(".errand small")) == ["Priya to Tom"]
   expect tab.texts(css(".errand strong")) == ["3.0 s"]
   wait(5s)
   expect tab.texts(css(".errand strong")) == ["Late", "4.5 s"]

@@ -29,7 +29,9 @@ test "ending the thread doesn't win if the payroll was late" {
   hold_space(tab, 5s)
   wait(6.5s)
   hold_space(tab, 1.5s)
-  wait(2s)
+  wait(1s)
+  expect tab.is_visible("Thread closed") and tab.count(css(".stamp.won")) == 0
+  wait(1s)
   expect tab.is_visible("The thread died at 11:35, after 6 replies. But 1 urgent message was late.")
   expect tab.count(css(".met")) == 0 and tab.texts(css(".buttons button")) == ["Play Monday again"]
 }
@@ -67,4 +69,5 @@ test "the table of urgent mail says how early or late each one was" {
   tab.click("Urgent mail")
   expect tab.texts(css("td .badge")) == ["0.6 s late", "4.0 s to spare", "3.5 s to spare"]
   expect tab.is_visible("Sign the lease") and tab.is_visible("12:10")
+  expect tab.is_visible("Bea to Priya")
 }

@@ -59,6 +59,8 @@ test "the day without the player has a tree of its own" {
   expect tab.has_text(css(".comparison"), "would have been 110 replies by 17:00. You had 6.")
   expect tab.count(css(".node")) == 111 and tab.count(css(".link")) == 110
   expect tab.count(css(".thread .pause")) == 0
+  tab.click(css(".node-0 > g"))
+  expect tab.has_text(css(".facts"), "It got 6 answers, and led to 110 replies in all.")
   tab.click("Family tree")
   expect tab.count(css(".node")) == 7
 }

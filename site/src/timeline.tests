@@ -7,6 +7,10 @@ with test_tabs
 test "the strip shows a pause, the replies and the time where they belong" {
   tab = start_day("Monday")
   expect tab.count(css(".latecomer")) == 2 and tab.count(css(".timeline .errand")) == 8
+
+  // Bea and Dev are back at 11:00, and the door code is sent on tick 400 with 90 ticks allowed.
+  expect tab.count(css(".latecomer[x='25%']")) == 2
+  expect tab.count(css(".timeline .errand[x^='41.66'][width='9.375%']")) == 1
   wait(2350ms)
   hold_space(tab, 2400ms)
   expect tab.attribute(css(".timeline .pause"), "x") == "5%"
