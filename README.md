@@ -34,6 +34,7 @@ Nothing is random, so the same presses always give the same day.
 
 These hold for any floor plan and any pattern of pauses. They're about the game's rules, in
 post.stet, worker.stet, office.stet, score.stet and family.stet, and not about what's drawn.
+That the code never panics isn't proved.
 
 - **Pausing never loses or reorders a message.** Nothing arrives during a pause, and the first tick
   after one delivers all that was waiting. Each inbox is in the order of sending. When the day

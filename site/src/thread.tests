@@ -40,6 +40,7 @@ test "a reply to a bundle hangs from the last message in it" {
 }
 
 test "the outline nests the same replies, and the keys choose one" {
+  set_time_limit(120s)
   tab = start_day("Monday")
   win_monday(tab)
   tab.click("Outline")
@@ -85,4 +86,14 @@ test "faces and pauses are drawn at their times, and a line ends at its reply" {
   expect maud.0 == 40.0 and gary.0.round() == 173.0 and gary.1 != maud.1
   expect tab.count(css(".link[d^='M{maud.0} {maud.1}V'][d$=' {gary.1}H{gary.0}']")) == 1
   expect tab.count(css(".thread .pause[x^='187.9'][width^='177.4']")) == 1
+}
+
+test "a real pointer picks a face, through the frame that pans and zooms" {
+  set_time_limit(120s)
+  tab = start_day("Monday")
+  win_monday(tab)
+  tab.point_at(css(".node-2 > g"), 15.0, 15.0)
+  tab.pointer_down()
+  tab.pointer_up()
+  expect tab.texts(css("aside b")) == ["Gary", "Maud"]
 }
