@@ -42,7 +42,7 @@ That the code never panics isn't proved.
   delivers what's left, even if the button is held.)
 - **Someone on several lists gets only one copy.** No inbox ever has a message twice.
 - **Workers react only to mail that has reached them.** A dot fills only on a tick when mug mail
-  reaches that desk, and a worker is writing exactly when their dots are full. Each reply answers
+  reaches that desk, and a worker has a reply to write exactly when their dots are full. Each reply answers
   a message that had been delivered to its author.
 - **A bundle is answered only once,** and fills at most one dot.
 - **Every reply in the final tree has exactly one parent,** which is an earlier message in the

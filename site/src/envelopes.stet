@@ -1,8 +1,9 @@
-// The mail, drawn over the desks.
+// The mail, drawn over the desks. Urgent mail comes last, so that nothing hides it.
 import ./clock { in_seconds }
 import ./geometry
 import ./office { Office }
 import ./score { Urgent }
+import ./shouts { Shouts }
 import ./traffic
 
 const envelope_shape = "M-14-9.5h28v19h-28ZM14-9.5L0 2L-14-9.5"
@@ -21,6 +22,7 @@ pub view Mail(office: Office, fraction: F64) {
     </g>
   }
   <Flights office={office} fraction={fraction}/>
+  <Shouts office={office}/>
   for urgent in score.urgent_mail(office) {
     arrival = office.post.delivered_at.get(urgent.id) else office.post.now
     if office.post.now - arrival >= receipt_ticks { continue }

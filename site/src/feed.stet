@@ -6,7 +6,7 @@ import ./office { Office }
 import ./score { Urgent }
 import ./script
 
-const latest_count = 8
+const latest_count = 10
 
 pub view UrgentQueue() {
   live waiting = score.urgent_mail(game.office).filter(urgent => not urgent.is_delivered)

@@ -4,7 +4,6 @@ import ./envelopes { Mail }
 import ./geometry
 import ./office { Office }
 import ./plan { Rug }
-import ./shouts { Shouts }
 
 pub view Floor(office: Office, tick_fraction: F64) {
   plan = office.plan
@@ -23,7 +22,6 @@ pub view Floor(office: Office, tick_fraction: F64) {
         <Desk worker={worker} is_away={worker.is_away(office.post.now)}/>
       </g>
     }
-    <Shouts office={office}/>
     <Mail office={office} fraction={tick_fraction}/>
   </svg>
 }

@@ -28,7 +28,7 @@ pub fn Day.briefing(self) -> Str {
     :monday => "Maud has emailed the whole company about her mug. You run the mail server, and you have one button."
     :tuesday => "The mug is missing again. Four people are in meetings, and each will come back with something to add."
     :wednesday => "The product ships today, so everything is urgent and the deadlines are short. Also, the mug is missing."
-    :thursday => "Nigel is in Portugal. His auto-reply answers in half a second, and it never calms down. Its bundle is always red."
+    :thursday => "Nigel is in Portugal. His auto-reply answers in half a second, and its bundle stays red however long you wait."
     :friday => "The thread has reached the top. The CEO is on all four lists and types with both thumbs. You know what's missing."
   }
 }
