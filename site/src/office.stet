@@ -15,7 +15,9 @@ pub type Office {
   pub readonly holds: List<Bool> = [],
   pub readonly ending: Ending? = none,
 }
-  claim @workers.size == @post.inboxes.size
+  claim @workers.size == @post.inboxes.size == @plan.seats.size
+  claim every desk, seat in @plan.seats { @workers[desk].seat == seat }
+  claim @plan.is_listed_in(@post.directory)
   // Whoever is writing is answering a message that has reached them, from a bundle that's new.
   claim every desk in 0..@workers.size {
     if @workers[desk].draft is some(draft) { @post.may_answer(desk, draft.parent) }
@@ -113,4 +115,11 @@ pub fn left_alone(plan: Plan) -> Office {
   var office = Office(plan)
   while office.ending is none { office.tick(false) }
   office
+}
+
+// An inbox has the delivered mail that the floor plan says it should, and no other.
+pub proof fn mail_follows_the_rugs(office: Office, desk: Size, id: Size) {
+  require desk < office.plan.seats.size and id < office.post.sent.size
+  claim office.post.inboxes[desk].has(id)
+    == (id < office.post.delivered_at.size and office.plan.should_get(desk, office.post.sent[id]))
 }
