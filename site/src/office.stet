@@ -1,5 +1,5 @@
 // A day in the office, a tick at a time. The only input is whether the mail is paused.
-import ./clock { closing_time }
+import ./clock { closing_time, ticks_per_second }
 import ./plan { Plan }
 import ./post { Post }
 import ./worker { Worker }
@@ -19,8 +19,22 @@ pub type Office {
   claim every desk, seat in @plan.seats { @workers[desk].seat == seat }
   claim @plan.is_listed_in(@post.directory)
   // Whoever is writing is answering a message that has reached them, from a bundle that's new.
-  claim every desk in 0..@workers.size {
-    if @workers[desk].draft is some(draft) { @post.may_answer(desk, draft.parent) }
+  claim are_answering_new_mail(@workers, @post)
+  claim @holds.size == @post.now <= closing_time
+  claim @ending is not none or @post.now < closing_time
+  // A message takes a second to cross the office, and doesn't arrive during a pause. The only
+  // exception is what's left at 17:00.
+  claim every id, time in @post.delivered_at {
+    (@ending == :outlasted_the_day and time == closing_time)
+      or (time >= @post.sent[id].sent_at + ticks_per_second and not @holds[time - 1])
+  }
+  // Only a pause makes it take any longer.
+  claim every id, message in @post.sent {
+    every index, is_held in @holds {
+      if not is_held and message.sent_at + ticks_per_second <= index + 1 {
+        id < @post.delivered_at.size and @post.delivered_at[id] <= index + 1
+      }
+    }
   }
   // However the day ends, no mail is left undelivered.
   claim @ending is none or @post.is_idle()
@@ -50,6 +64,13 @@ pub fn Office.tick(edit self, is_paused: Bool) {
   claim @post.sent.size >= old @post.sent.size
   claim every id, message in old @post.sent { @post.sent[id] == message }
 
+  // The record of pauses is true, and a day that's over stays as it was.
+  claim if old @ending is none {
+    @holds == old @holds + [is_paused]
+  } else {
+    identical(self, old self)
+  }
+
   // The button does what it says: nothing arrives while it's held, until the office closes.
   claim if is_paused and @post.now < closing_time { @post.inboxes == old @post.inboxes }
 
@@ -59,8 +80,8 @@ pub fn Office.tick(edit self, is_paused: Bool) {
   if @ending is not none { return }
   @holds.push(is_paused)
   @post.tick(is_paused)
-  @read_mail()
-  @send_replies()
+  read_mail(edit @workers, @post)
+  send_replies(edit @workers, edit @post)
 
   if @post.is_idle() and @workers.all(worker => worker.draft is none) {
     @ending = :died
@@ -68,45 +89,64 @@ pub fn Office.tick(edit self, is_paused: Bool) {
     @post.flush()
     @ending = :outlasted_the_day
   } else {
-    @send_errands()
+    send_errands(@plan, edit @post)
   }
 }
 
-fn Office.read_mail(edit self) {
-  proved require @ending is none
+spec fn are_answering_new_mail(workers: [Worker], post: Post) -> Bool {
+  every desk, worker in workers {
+    if worker.draft is some(draft) { post.may_answer(desk, draft.parent) }
+  }
+}
+
+// Whether all that has happened to the post is that more was sent, on this same tick.
+spec fn has_only_sent(before: Post, after: Post) -> Bool {
+  after.directory == before.directory
+    and after.now == before.now
+    and after.delivered_at == before.delivered_at
+    and after.inboxes == before.inboxes
+    and after.sent.starts_with(before.sent)
+    and every id in before.sent.size..after.sent.size { after.sent[id].sent_at == after.now }
+}
+
+// The parts of a tick take just the fields that they need, since an Office's claims only hold
+// between ticks.
+fn read_mail(edit workers: List<Worker>, post: Post) {
+  proved require workers.size == post.inboxes.size and are_answering_new_mail(workers, post)
 
   // Nobody has replied yet on this tick, so what has just arrived is an unanswered bundle.
-  proved require every message in @post.sent { message.sent_at < @post.now }
-  claim @post == old @post and @ending == old @ending
-  claim every desk in 0..@workers.size { @workers[desk].marks <= old @workers[desk].marks + 1 }
-  claim every desk in 0..@workers.size {
-    @workers[desk].marks <= old @workers[desk].marks or @post.has_new_mail(desk)
+  proved require every message in post.sent { message.sent_at < post.now }
+  claim workers.size == old workers.size and are_answering_new_mail(workers, post)
+  claim every desk, before in old workers { workers[desk].seat == before.seat }
+  claim every desk, before in old workers { workers[desk].marks <= before.marks + 1 }
+  claim every desk, before in old workers {
+    workers[desk].marks <= before.marks or post.has_new_mail(desk)
   }
 
-  for desk in 0..@workers.size {
-    if @post.just_received(desk) is some(newest) { @workers[desk].read(newest) }
-  }
-}
-
-fn Office.send_replies(edit self) {
-  proved require @ending is none
-  claim if (old @post).is_holding_nothing() { @post.is_holding_nothing() }
-  claim @ending is none and @post.now == old @post.now
-  claim @post.inboxes == old @post.inboxes and @post.delivered_at == old @post.delivered_at
-  claim every desk in 0..@workers.size { @workers[desk].marks <= old @workers[desk].marks }
-
-  for desk in 0..@workers.size {
-    if @workers[desk].work(@post.now) is some(parent) { @post.send_reply(desk, parent) }
+  for desk in 0..workers.size {
+    if post.just_received(desk) is some(newest) { workers[desk].read(newest) }
   }
 }
 
-fn Office.send_errands(edit self) {
-  proved require @ending is none
-  claim if (old @post).is_holding_nothing() { @post.is_holding_nothing() }
+fn send_replies(edit workers: List<Worker>, edit post: Post) {
+  proved require are_answering_new_mail(workers, post)
+  claim workers.size == old workers.size and are_answering_new_mail(workers, post)
+  claim has_only_sent(old post, post)
+  claim every desk, before in old workers { workers[desk].seat == before.seat }
+  claim every desk, before in old workers { workers[desk].marks <= before.marks }
 
-  for index, errand in @plan.errands {
-    if errand.sent_at != @post.now { continue }
-    @post.send_urgent(@plan.desk_of(errand.from), @plan.desk_of(errand.to), index)
+  for desk in 0..workers.size {
+    if workers[desk].work(post.now) is some(parent) { post.send_reply(desk, parent) }
+  }
+}
+
+fn send_errands(plan: Plan, edit post: Post) {
+  claim has_only_sent(old post, post)
+  claim every id in old post.sent.size..post.sent.size { not post.sent[id].is_in_thread() }
+
+  for index, errand in plan.errands {
+    if errand.sent_at != post.now { continue }
+    post.send_urgent(plan.desk_of(errand.from), plan.desk_of(errand.to), index)
   }
 }
 

@@ -16,7 +16,7 @@ pub type Post {
 }
   claim @delivered_at.size <= @sent.size
   claim every time in @delivered_at { time <= @now }
-  claim every message in @sent { message.sent_at <= @now }
+  claim every message in @sent { 0 <= message.sent_at <= @now }
   claim every later in 0..@sent.size {
     every earlier in 0..later { @sent[earlier].sent_at <= @sent[later].sent_at }
   }
@@ -136,6 +136,12 @@ pub fn Post.tick(edit self, is_paused: Bool) {
 
   claim if not is_paused { @is_holding_nothing() }
 
+  // What arrives has had time to cross the office, and what arrived before stays as it was.
+  claim @delivered_at.starts_with(old @delivered_at)
+  claim every id in old @delivered_at.size..@delivered_at.size {
+    @delivered_at[id] == @now and @sent[id].sent_at + flight_ticks <= @now
+  }
+
   @now += 1
   if is_paused { return }
   while not @is_idle() and @has_landed(@delivered_at.size) { @deliver_next() }
@@ -143,7 +149,9 @@ pub fn Post.tick(edit self, is_paused: Bool) {
 
 // Delivers everything at once, as when the office closes.
 pub fn Post.flush(edit self) {
-  claim @is_idle() and @sent == old @sent
+  claim @is_idle() and @sent == old @sent and @now == old @now
+  claim @delivered_at.starts_with(old @delivered_at)
+  claim every id in old @delivered_at.size..@delivered_at.size { @delivered_at[id] == @now }
 
   while not @is_idle() { @deliver_next() }
 }
