@@ -9,6 +9,10 @@ pub data Message { author: Size, kind: Kind, sent_at: Int }
 
 pub fn Message.is_in_thread(self) -> Bool { @kind is not :urgent(_, _) }
 
+pub spec fn Message.is_errand(self, index: Size) -> Bool {
+  @kind is :urgent(_, errand) and errand == index
+}
+
 pub fn Message.parent(self) -> Size? {
   if @kind is :reply(parent) { parent } else { none }
 }

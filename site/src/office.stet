@@ -36,6 +36,14 @@ pub type Office {
       }
     }
   }
+  // Each urgent message in the plan is sent when its time comes, whether or not the mail is paused.
+  // Once the day is over, no more are.
+  claim every index, errand in @plan.errands {
+    if errand.sent_at < @post.now or (errand.sent_at == @post.now and @ending is none) {
+      any message in @post.sent { message.is_errand(index) }
+    }
+  }
+  claim has_only_planned_errands(@post, @plan)
   // However the day ends, no mail is left undelivered.
   claim @ending is none or @post.is_idle()
   claim if @ending == :died {
@@ -44,11 +52,12 @@ pub type Office {
 
 // The day begins as Maud asks about her mug.
 pub fn Office.new(plan: Plan) -> Office {
-  Office {
-    plan,
-    post: Post(plan.directory(), plan.seats.size, plan.desk_of(:maud)),
-    workers: plan.seats.map(seat => Worker(seat)),
-  }
+  claim result.plan == plan and result.post.now == 0 and result.ending is none
+  claim plan.seats[result.post.sent[0].author].person == :maud
+
+  var post = Post(plan.directory(), plan.seats.size, plan.desk_of(:maud))
+  send_errands(plan, edit post)
+  Office { plan, post, workers: plan.seats.map(seat => Worker(seat)) }
 }
 
 pub fn Office.tick(edit self, is_paused: Bool) {
@@ -59,6 +68,8 @@ pub fn Office.tick(edit self, is_paused: Bool) {
 
   // However large a bundle is, it leaves at most one mark.
   claim every desk in 0..@workers.size { @workers[desk].marks <= old @workers[desk].marks + 1 }
+
+  claim @plan == old @plan
 
   // What has been sent is never dropped or changed.
   claim @post.sent.size >= old @post.sent.size
@@ -99,6 +110,20 @@ spec fn are_answering_new_mail(workers: [Worker], post: Post) -> Bool {
   }
 }
 
+// Whether each urgent message is one of the plan's, with its time, author and reader, and none has
+// been sent twice.
+spec fn has_only_planned_errands(post: Post, plan: Plan) -> Bool {
+  every id, message in post.sent {
+    if message.kind is :urgent(to, index) {
+      index < plan.errands.size
+        and message.sent_at == plan.errands[index].sent_at
+        and plan.seats.get(message.author)?.person == plan.errands[index].from
+        and plan.seats.get(to)?.person == plan.errands[index].to
+        and every earlier in 0..id { not post.sent[earlier].is_errand(index) }
+    }
+  }
+}
+
 // Whether all that has happened to the post is that more was sent, on this same tick.
 spec fn has_only_sent(before: Post, after: Post) -> Bool {
   after.directory == before.directory
@@ -132,6 +157,7 @@ fn send_replies(edit workers: List<Worker>, edit post: Post) {
   proved require are_answering_new_mail(workers, post)
   claim workers.size == old workers.size and are_answering_new_mail(workers, post)
   claim has_only_sent(old post, post)
+  claim every id in old post.sent.size..post.sent.size { post.sent[id].is_in_thread() }
   claim every desk, before in old workers { workers[desk].seat == before.seat }
   claim every desk, before in old workers { workers[desk].marks <= before.marks }
 
@@ -141,10 +167,23 @@ fn send_replies(edit workers: List<Worker>, edit post: Post) {
 }
 
 fn send_errands(plan: Plan, edit post: Post) {
-  claim has_only_sent(old post, post)
+  proved require has_only_planned_errands(post, plan)
+  proved require every message in post.sent { message.is_in_thread() or message.sent_at < post.now }
+  claim has_only_sent(old post, post) and has_only_planned_errands(post, plan)
+  claim every index, errand in plan.errands {
+    if errand.sent_at == post.now {
+      any message in post.sent { message.is_errand(index) }
+    }
+  }
+
   claim every id in old post.sent.size..post.sent.size { not post.sent[id].is_in_thread() }
 
   for index, errand in plan.errands {
+    invariant has_only_planned_errands(post, plan)
+    invariant every message in post.sent {
+      if message.kind is :urgent(_, other) { other < index or message.sent_at < post.now }
+    }
+
     if errand.sent_at != post.now { continue }
     post.send_urgent(plan.desk_of(errand.from), plan.desk_of(errand.to), index)
   }

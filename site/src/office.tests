@@ -56,3 +56,17 @@ test "holding all day doesn't end the thread, and the mail is still delivered at
   expect office.ending == :outlasted_the_day and office.post.now == 960
   expect office.post.inboxes == [[], [0], [0]] and replies(office).is_empty()
 }
+
+test "urgent mail is sent on time during a pause, and waits like any other" {
+  var office = trio([Errand(5, 60, :gary, :maud, "Payroll")])
+  run(edit office, 50, is_paused: true)
+  expect office.post.sent.map(message => message.sent_at) == [0, 5]
+  run(edit office, 51)
+  expect office.post.inboxes[0] == [1] and office.post.delivered_at == [51, 51]
+}
+
+test "urgent mail that's planned for 9:00 sharp is sent" {
+  var office = trio([Errand(0, 60, :gary, :maud, "Payroll")])
+  run(edit office, 20)
+  expect office.post.inboxes[0] == [1]
+}

@@ -9,6 +9,7 @@ pub data Rug { address: Text, left: Int, top: Int, right: Int, bottom: Int }
 
 // An urgent message, which has `allowed` ticks to get from one person to another.
 pub data Errand { sent_at: Int, allowed: Int, from: Person, to: Person, subject: Text }
+  where sent_at >= 0
 
 pub fn Errand.new(sent_at: Int, allowed: Int, from: Person, to: Person, subject: Str) -> Errand {
   Errand { sent_at, allowed, from, to, subject }
