@@ -1,8 +1,9 @@
 // A day in the office, a tick at a time. The only input is whether the mail is paused.
 import ./clock { closing_time, ticks_per_second }
+import ./message { Message }
 import ./plan { Plan }
 import ./post { Post }
-import ./worker { Worker }
+import ./worker { Worker, has_read, has_worked }
 
 // The thread has `died` once there's nothing to deliver and nobody has a reply to finish.
 pub type Ending = died | outlasted_the_day
@@ -54,6 +55,9 @@ pub type Office {
 pub fn Office.new(plan: Plan) -> Office {
   claim result.plan == plan and result.post.now == 0 and result.ending is none
   claim plan.seats[result.post.sent[0].author].person == :maud
+  claim every desk, seat in plan.seats {
+    result.workers[desk].marks == seat.marks and result.workers[desk].quiet_ticks == 0
+  }
 
   var post = Post(plan.directory(), plan.seats.size, plan.desk_of(:maud))
   send_errands(plan, edit post)
@@ -69,9 +73,68 @@ pub fn Office.tick(edit self, is_paused: Bool) {
   // However large a bundle is, it leaves at most one mark.
   claim every desk in 0..@workers.size { @workers[desk].marks <= old @workers[desk].marks + 1 }
 
-  claim @plan == old @plan
+  // Mug mail that reaches someone who isn't writing fills a dot, and their quiet starts over.
+  claim every desk, before in old @workers {
+    if is_mail_read(old self, self) and before.draft is none and @post.has_new_mail(desk) {
+      @workers[desk].marks == before.marks + 1
+        and @workers[desk].quiet_ticks
+          == if @post.now < before.seat.back_at or before.is_on_edge() { 0 } else { 1 }
+    }
+  }
+
+  // Without any, a dot fades for each four seconds that they spend at their desk.
+  claim every desk, before in old @workers {
+    if is_mail_read(old self, self) and before.draft is none and not @post.has_new_mail(desk) {
+      after = @workers[desk]
+      if @post.now < before.seat.back_at or before.marks == 0 {
+        after == before
+      } else if before.quiet_ticks + 1 >= 4 * ticks_per_second {
+        after.marks == before.marks - 1 and after.quiet_ticks == 0
+      } else {
+        after.marks == before.marks and after.quiet_ticks == before.quiet_ticks + 1
+      }
+    }
+  }
+
+  // When their dots fill, they start on a reply to the last mug mail that they got. It takes their
+  // typing time, counting from this tick, or from when they're back.
+  claim every desk, before in old @workers {
+    if is_mail_read(old self, self)
+        and before.draft is none
+        and @workers[desk].draft is some(draft) {
+      @post.is_last_mug_mail(desk, draft.parent)
+        and @workers[desk].sends_at(@post.now)
+          == max(@post.now, before.seat.back_at) + before.seat.person.typing - 1
+    }
+  }
+
+  // Nothing delays or changes that reply. When its tick comes it's sent, and their dots empty.
+  claim every desk, before in old @workers {
+    if old @ending is none and before.draft is some(draft) {
+      after = @workers[desk]
+      if before.sends_at(old @post.now) == @post.now {
+        @post.sent.has(Message { author: desk, kind: :reply(draft.parent), sent_at: @post.now })
+          and after.marks == 0
+      } else {
+        after.draft?.parent == draft.parent
+          and after.sends_at(@post.now) == before.sends_at(old @post.now)
+      }
+    }
+  }
+
+  // There are no other replies: each is from someone whose dots were full, and are now empty.
+  claim every id in old @post.sent.size..@post.sent.size {
+    if @post.sent[id].kind is :reply(parent) {
+      author = @post.sent[id].author
+      before = (old @workers)[author]
+      before.marks == before.seat.person.tolerance
+        and before.draft?.parent == parent
+        and @workers[author].marks == 0
+    }
+  }
 
   // What has been sent is never dropped or changed.
+  claim @plan == old @plan
   claim @post.sent.size >= old @post.sent.size
   claim every id, message in old @post.sent { @post.sent[id] == message }
 
@@ -102,6 +165,11 @@ pub fn Office.tick(edit self, is_paused: Bool) {
   } else {
     send_errands(@plan, edit @post)
   }
+}
+
+// Mail is read on every tick of the day, except for what's delivered because the office is closing.
+spec fn is_mail_read(before: Office, after: Office) -> Bool {
+  before.ending is none and after.ending != :outlasted_the_day
 }
 
 spec fn are_answering_new_mail(workers: [Worker], post: Post) -> Bool {
@@ -142,10 +210,14 @@ fn read_mail(edit workers: List<Worker>, post: Post) {
   // Nobody has replied yet on this tick, so what has just arrived is an unanswered bundle.
   proved require every message in post.sent { message.sent_at < post.now }
   claim workers.size == old workers.size and are_answering_new_mail(workers, post)
-  claim every desk, before in old workers { workers[desk].seat == before.seat }
-  claim every desk, before in old workers { workers[desk].marks <= before.marks + 1 }
   claim every desk, before in old workers {
-    workers[desk].marks <= before.marks or post.has_new_mail(desk)
+    if post.has_new_mail(desk) {
+      any id in post.inboxes[desk] {
+        post.is_last_mug_mail(desk, id) and has_read(before, workers[desk], id)
+      }
+    } else {
+      workers[desk] == before
+    }
   }
 
   for desk in 0..workers.size {
@@ -157,9 +229,19 @@ fn send_replies(edit workers: List<Worker>, edit post: Post) {
   proved require are_answering_new_mail(workers, post)
   claim workers.size == old workers.size and are_answering_new_mail(workers, post)
   claim has_only_sent(old post, post)
-  claim every id in old post.sent.size..post.sent.size { post.sent[id].is_in_thread() }
-  claim every desk, before in old workers { workers[desk].seat == before.seat }
-  claim every desk, before in old workers { workers[desk].marks <= before.marks }
+  claim every desk, before in old workers { has_worked(before, workers[desk], post.now) }
+  claim every desk, before in old workers {
+    if before.answers_on(post.now) is some(parent) {
+      post.sent.has(Message { author: desk, kind: :reply(parent), sent_at: post.now })
+    }
+  }
+
+  claim every id in old post.sent.size..post.sent.size {
+    author = post.sent[id].author
+    post.sent[id].kind is :reply(parent)
+      and author < workers.size
+      and (old workers)[author].answers_on(post.now) == parent
+  }
 
   for desk in 0..workers.size {
     if workers[desk].work(post.now) is some(parent) { post.send_reply(desk, parent) }

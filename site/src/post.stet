@@ -107,12 +107,16 @@ pub spec fn Post.has_new_mail(self, desk: Size) -> Bool {
   any id in @inboxes[desk] { @sent[id].is_in_thread() and @delivered_at[id] == @now }
 }
 
+pub spec fn Post.is_last_mug_mail(self, desk: Size, id: Size) -> Bool {
+  @inboxes[desk].has(id)
+    and @sent[id].is_in_thread()
+    and every other in @inboxes[desk] { other <= id or not @sent[other].is_in_thread() }
+}
+
 // Returns the newest message of the thread that reached this desk on this very tick.
 pub fn Post.just_received(self, desk: Size) -> Size? {
   claim (result is not none) == @has_new_mail(desk)
-  claim if result is some(id) {
-    @inboxes[desk].has(id) and @sent[id].is_in_thread() and @delivered_at[id] == @now
-  }
+  claim if result is some(id) { @is_last_mug_mail(desk, id) and @delivered_at[id] == @now }
 
   newest = try @inboxes[desk].last_where(id => @sent[id].is_in_thread())
   if @delivered_at[newest] == @now { newest } else { none }

@@ -21,6 +21,9 @@ pub type Worker {
 }
   claim 0 <= @marks <= @seat.person.tolerance
   claim (@draft is not none) == (@marks == @seat.person.tolerance)
+  claim if @draft is some(draft) { 1 <= draft.ticks_left <= @seat.person.typing }
+  claim 0 <= @quiet_ticks < calming_ticks
+  claim @quiet_ticks == 0 or (@marks > 0 and @draft is none)
 
 pub fn Worker.new(seat: Seat) -> Worker { Worker { seat, marks: seat.marks } }
 
@@ -29,10 +32,46 @@ pub fn Worker.is_away(self, now: Int) -> Bool { now < @seat.back_at }
 // Whether one more interruption would make them reply.
 pub fn Worker.is_on_edge(self) -> Bool { @marks + 1 == @seat.person.tolerance }
 
+// The tick on which their draft will be sent, once they have spent the tick `now`.
+pub spec fn Worker.sends_at(self, now: Int) -> Int {
+  max(now + 1, @seat.back_at) + (@draft?.ticks_left else 0) - 1
+}
+
+// What an interruption does to a worker.
+pub spec fn has_read(before: Worker, after: Worker, newest: Size) -> Bool {
+  if before.draft is not none { return after == before }
+  after.seat == before.seat
+    and after.marks == before.marks + 1
+    and after.quiet_ticks == 0
+    and if after.draft is some(draft) {
+      draft.parent == newest and draft.ticks_left == before.seat.person.typing
+    }
+}
+
+// What the tick `now` does to a worker.
+pub spec fn has_worked(before: Worker, after: Worker, now: Int) -> Bool {
+  if now < before.seat.back_at or before.marks == 0 { return after == before }
+  after.seat == before.seat and match before.draft {
+    some(draft) if draft.ticks_left == 1 => after.marks == 0
+    some(draft) => after.draft is some(rest)
+      and rest.parent == draft.parent
+      and rest.ticks_left == draft.ticks_left - 1
+    none if before.quiet_ticks + 1 >= calming_ticks =>
+      after.marks == before.marks - 1 and after.quiet_ticks == 0
+    none => after.marks == before.marks and after.quiet_ticks == before.quiet_ticks + 1
+  }
+}
+
+// The message that they finish answering on the tick `now`, if there is one.
+pub spec fn Worker.answers_on(self, now: Int) -> Size? {
+  if @draft is some(draft) and @sends_at(now - 1) == now { draft.parent } else { none }
+}
+
 // Takes in a bundle, of which `newest` is the last message. However many it has, it's one
 // interruption. Someone who is already writing doesn't look up.
 pub fn Worker.read(edit self, newest: Size) {
   claim @marks == min(old @marks + 1, @seat.person.tolerance)
+  claim has_read(old self, self, newest)
 
   if @draft is not none { return }
   @marks += 1
@@ -45,6 +84,7 @@ pub fn Worker.read(edit self, newest: Size) {
 // Spends a tick typing or calming down. If that finishes a reply, this returns its parent.
 pub fn Worker.work(edit self, now: Int) -> Size? {
   claim @marks <= old @marks
+  claim has_worked(old self, self, now) and result == (old self).answers_on(now)
 
   if @is_away(now) { return none }
   draft = @draft else {
