@@ -50,6 +50,17 @@ pub type Office {
   claim if @ending == :died {
     every worker in @workers { worker.draft is none }
   }
+  // The thread dies as soon as it can, and outlasts the day only if at 17:00 someone was writing,
+  // or some mail was in the air or being held.
+  claim if @ending is none {
+    not @post.is_idle() or any worker in @workers { worker.draft is not none }
+  }
+  claim if @ending == :outlasted_the_day {
+    @post.now == closing_time
+      and ((any worker in @workers { worker.draft is not none })
+        or (any message in @post.sent { message.sent_at + ticks_per_second > closing_time })
+        or (@holds[closing_time - 1] and @post.delivered_at.has(closing_time)))
+  }
 
 // The day begins as Maud asks about her mug.
 pub fn Office.new(plan: Plan) -> Office {

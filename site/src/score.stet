@@ -23,6 +23,10 @@ pub fn urgent_mail(office: Office) -> List<Urgent> {
     if urgent_at(office, id) is some(urgent) { result.has(urgent) }
   }
 
+  claim every urgent in result {
+    urgent.id < office.post.sent.size and urgent_at(office, urgent.id) == urgent
+  }
+
   var found = List<Urgent>()
   for id in 0..office.post.sent.size {
     if urgent_at(office, id) is some(urgent) { found.push(urgent) }
@@ -48,11 +52,27 @@ pub fn Score.new(office: Office) -> Score {
     }
   }
 
+  // And it's won whenever it should be. This goes by the plan, so mail that was never sent is late.
+  claim result.is_won()
+    == (office.ending == :died and every index, errand in office.plan.errands {
+      errand.sent_at >= office.post.now
+        or has_arrived_by(office, index, errand.sent_at + errand.allowed)
+    })
+
+  claim result.replies == office.post.sent.count(message => message.parent() is not none)
+  claim result.held_ticks == office.holds.count(is_held => is_held)
+
   Score {
     has_died: office.ending == :died,
     replies: office.post.sent.count(message => message.kind is :reply(_)),
     late: urgent_mail(office).count(urgent => urgent.is_late()),
     held_ticks: office.holds.count(is_held => is_held),
+  }
+}
+
+spec fn has_arrived_by(office: Office, errand: Size, deadline: Int) -> Bool {
+  any id, time in office.post.delivered_at {
+    office.post.sent[id].is_errand(errand) and time <= deadline
   }
 }
 
@@ -69,4 +89,13 @@ pub fn Score.meets(self, goal: Goal, day: Day) -> Bool {
   }
 }
 
-pub fn Score.stars(self, day: Day) -> Int { Goal.all.count(goal => @meets(goal, day)) }
+pub fn Score.stars(self, day: Day) -> Int {
+  spec is_brief = @replies <= day.par_replies
+  spec is_light = @held_ticks <= day.par_seconds * ticks_per_second
+  claim (result == 0) == not @is_won()
+  claim if @is_won() {
+    result == if is_brief and is_light { 3 } else if is_brief or is_light { 2 } else { 1 }
+  }
+
+  Goal.all.count(goal => @meets(goal, day))
+}
