@@ -4,7 +4,13 @@ import ./office { Office }
 import ./score
 import ./traffic
 
+const all_clear = "It's safe to let go."
+
 pub fn advice(office: Office, is_holding: Bool) -> Text {
+  claim if result == all_clear and traffic.after_letting_go(office) returns next {
+    every desk in 0..office.workers.size { not traffic.is_set_off(office, next, desk) }
+  }
+
   if office.ending is not none { return "The day is over." }
   if is_holding and has_pressing_mail(office) { return "Let go! Urgent mail can't wait." }
 
@@ -25,7 +31,7 @@ pub fn advice(office: Office, is_holding: Bool) -> Text {
   if red > 0 {
     "Letting go now would set off {red.with_noun("reply", "replies")}."
   } else {
-    "It's safe to let go."
+    all_clear
   }
 }
 
@@ -35,9 +41,15 @@ fn has_pressing_mail(office: Office) -> Bool {
 }
 
 fn red_piles(office: Office) -> Int {
+  claim if result <= 0 {
+    every desk in 0..office.workers.size {
+      not office.workers[desk].is_on_edge() or traffic.pile_size(office, desk) == 0
+    }
+  }
+
   var count = 0
-  for desk, worker in office.workers {
-    if worker.is_on_edge() and traffic.pile_size(office, desk) > 0 { count += 1 }
+  for desk in 0..office.workers.size {
+    if traffic.has_red_pile(office, desk) { count += 1 }
   }
 
   count

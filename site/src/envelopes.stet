@@ -17,7 +17,10 @@ pub view Mail(office: Office, fraction: F64) {
   for desk, worker in office.workers key desk {
     place = geometry.tray_at(office.plan, desk)
     <g class="tray tray-{worker.seat.person.name}" transform="translate({place.x} {place.y})">
-      <Pile size={traffic.pile_size(office, desk)} would_provoke={worker.is_on_edge()}/>
+      <Pile
+        size={traffic.pile_size(office, desk)}
+        would_provoke={traffic.has_red_pile(office, desk)}
+      />
       <Ping office={office} desk={desk}/>
     </g>
   }

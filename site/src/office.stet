@@ -84,6 +84,18 @@ pub fn Office.tick(edit self, is_paused: Bool) {
   // However large a bundle is, it leaves at most one mark.
   claim every desk in 0..@workers.size { @workers[desk].marks <= old @workers[desk].marks + 1 }
 
+  // Mug mail reaches a desk exactly when some is due there and the mail isn't paused.
+  claim every desk in 0..@workers.size {
+    if is_mail_read(old self, self) {
+      @post.has_new_mail(desk) == (not is_paused and (old self).has_mail_due(desk))
+    }
+  }
+
+  // Even at 17:00, nothing else fills a dot.
+  claim every desk, before in old @workers {
+    @workers[desk].marks <= before.marks or (not is_paused and (old self).has_mail_due(desk))
+  }
+
   // Mug mail that reaches someone who isn't writing fills a dot, and their quiet starts over.
   claim every desk, before in old @workers {
     if is_mail_read(old self, self) and before.draft is none and @post.has_new_mail(desk) {
@@ -165,6 +177,10 @@ pub fn Office.tick(edit self, is_paused: Bool) {
   if @ending is not none { return }
   @holds.push(is_paused)
   @post.tick(is_paused)
+  prove every desk in 0..@workers.size {
+    @post.has_new_mail(desk) == (not is_paused and (old self).has_mail_due(desk))
+  }
+
   read_mail(edit @workers, @post)
   send_replies(edit @workers, edit @post)
 
@@ -175,6 +191,20 @@ pub fn Office.tick(edit self, is_paused: Bool) {
     @ending = :outlasted_the_day
   } else {
     send_errands(@plan, edit @post)
+  }
+}
+
+// Whether this is mug mail that the desk has yet to get.
+pub spec fn Office.is_on_its_way(self, id: Size, desk: Size) -> Bool {
+  id >= @post.delivered_at.size
+    and @post.sent[id].is_in_thread()
+    and @plan.should_get(desk, @post.sent[id])
+}
+
+// Whether any such mail will have crossed the office by the next tick.
+pub spec fn Office.has_mail_due(self, desk: Size) -> Bool {
+  any id, message in @post.sent {
+    @is_on_its_way(id, desk) and message.sent_at + ticks_per_second <= @post.now + 1
   }
 }
 
@@ -210,6 +240,9 @@ spec fn has_only_sent(before: Post, after: Post) -> Bool {
     and after.delivered_at == before.delivered_at
     and after.inboxes == before.inboxes
     and after.sent.starts_with(before.sent)
+    and (every desk in 0..after.inboxes.size {
+      after.has_new_mail(desk) == before.has_new_mail(desk)
+    })
     and every id in before.sent.size..after.sent.size { after.sent[id].sent_at == after.now }
 }
 

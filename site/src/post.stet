@@ -140,6 +140,12 @@ pub fn Post.tick(edit self, is_paused: Bool) {
 
   claim if not is_paused { @is_holding_nothing() }
 
+  claim every desk in 0..@inboxes.size {
+    @has_new_mail(desk) == any id in old @delivered_at.size..@delivered_at.size {
+      @sent[id].is_in_thread() and @directory.is_for(@sent[id], desk)
+    }
+  }
+
   // What arrives has had time to cross the office, and what arrived before stays as it was.
   claim @delivered_at.starts_with(old @delivered_at)
   claim every id in old @delivered_at.size..@delivered_at.size {
@@ -156,6 +162,7 @@ pub fn Post.flush(edit self) {
   claim @is_idle() and @sent == old @sent and @now == old @now
   claim @delivered_at.starts_with(old @delivered_at)
   claim every id in old @delivered_at.size..@delivered_at.size { @delivered_at[id] == @now }
+  claim every desk in 0..@inboxes.size { @has_new_mail(desk) or not (old self).has_new_mail(desk) }
 
   while not @is_idle() { @deliver_next() }
 }

@@ -1,4 +1,5 @@
 // Where the undelivered mail is: in the air, or piled above a desk until the pause ends.
+import ./clock { closing_time }
 import ./geometry { Point }
 import ./office { Office }
 import ./post { flight_ticks }
@@ -28,6 +29,14 @@ pub fn flight_of(office: Office, id: Size, desk: Size, fraction: F64) -> Flight 
 
 // Returns each copy of the thread's messages that's still in the air.
 pub fn flights(office: Office, fraction: F64) -> List<Flight> {
+  claim if result.is_empty() {
+    every id in 0..office.post.sent.size {
+      every desk in 0..office.workers.size {
+        not office.is_on_its_way(id, desk) or office.post.has_landed(id)
+      }
+    }
+  }
+
   var found = List<Flight>()
   for id in office.post.delivered_at.size..office.post.sent.size {
     message = office.post.sent[id]
@@ -44,6 +53,11 @@ pub fn flights(office: Office, fraction: F64) -> List<Flight> {
 
 // Returns how many of the thread's messages are being held above a desk.
 pub fn pile_size(office: Office, desk: Size) -> Int {
+  claim result >= 0
+  claim (result > 0) == any id in 0..office.post.sent.size {
+    office.is_on_its_way(id, desk) and office.post.has_landed(id)
+  }
+
   var count = 0
   for id in office.post.delivered_at.size..office.post.sent.size {
     message = office.post.sent[id]
@@ -52,4 +66,30 @@ pub fn pile_size(office: Office, desk: Size) -> Int {
   }
 
   count
+}
+
+// A pile that isn't red is blue.
+pub fn has_red_pile(office: Office, desk: Size) -> Bool {
+  // Letting go doesn't set off anyone whose pile is blue.
+  claim if pile_size(office, desk) > 0 and not result {
+    if after_letting_go(office) returns next { not is_set_off(office, next, desk) }
+  }
+
+  // It does set off everyone whose pile is red, unless the office closes first.
+  claim if result and office.post.now + 1 < closing_time {
+    if after_letting_go(office) returns next { is_set_off(office, next, desk) }
+  }
+
+  office.workers[desk].is_on_edge() and pile_size(office, desk) > 0
+}
+
+// The claims about letting go ask the game itself, and not the dots that the code goes by.
+pub fn after_letting_go(office: Office) -> Office {
+  var next = copy office
+  next.tick(false)
+  next
+}
+
+pub spec fn is_set_off(before: Office, after: Office, desk: Size) -> Bool {
+  before.workers[desk].draft is none and after.workers[desk].draft is not none
 }
