@@ -6,6 +6,19 @@ import ./header { Header }
 import ./hold_button { HoldButton }
 import ./report { Report }
 import ./stage { Stage }
+import ./office
+import ./button
+
+// Only the game's clock moves the day on, and only the space bar and the button hold it.
+claim never uses office.Office.tick except [
+  game.play_tick,
+  game.preview_tick,
+  game.preview_of,
+  office.left_alone,
+]
+
+claim never uses button.Button.pauses_next_tick except [game.play_tick]
+claim never uses button.Button.press except [press_key, HoldButton]
 
 view Page() {
   <div id="top" class="page light" on.keydown={press_key(event)} on.keyup={release_key(event)}>

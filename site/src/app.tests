@@ -156,3 +156,40 @@ test "random clicks and keys never break the page" {
   win_monday(tab)
   tab.run_random_steps(40)
 }
+
+// A test can't keep the right button down. But a grip that was let go opens the mail for a tick,
+// so the hold that follows would come out a tick short, at 2.0 s.
+test "a right click doesn't hold the button" {
+  tab = start_day("Monday")
+  tab.right_click(hold_button)
+  hold_space(tab, 2050ms)
+  expect figures(tab)[1] == "2.1 s"
+}
+
+test "other keys and clicks neither pause the mail nor let it go" {
+  tab = start_day("Monday")
+  is_held = each(false, true)
+  if is_held { tab.key_down("space") }
+  for key in ["a", "shift", "escape", "down"] {
+    tab.key_down(key)
+    wait(200ms)
+    tab.key_up(key)
+  }
+
+  tab.click(css(".clock"))
+  wait(250ms)
+  expect figures(tab)[1] == if is_held { "1.1 s" } else { "0.0 s" }
+}
+
+test "a key that repeats is still one grip" {
+  tab = start_day("Monday")
+  tab.key_down("space")
+  for _ in 0..3 {
+    wait(350ms)
+    tab.key_repeat("space")
+  }
+
+  tab.key_up("space")
+  wait(1s)
+  expect figures(tab)[1] == "1.1 s" and tab.count(css(".timeline .pause")) == 1
+}

@@ -81,15 +81,30 @@ task keep_time {
 
 fn tick() {
   if @phase == :briefing {
-    @office.tick(false)
-    if @office.ending is not none { @office = Office(@day.plan()) }
+    preview_tick()
   } else if @phase == :playing {
-    @office.tick(@button.pauses_next_tick())
+    play_tick(edit @office, edit @button)
     for cue in cues.cues_of(@office) { sound.play(cue) }
     if @office.ending is none { return }
     saved.keep_best(@day, @current_score.stars(@day))
     @phase = :closing
   }
+}
+
+fn preview_tick() {
+  proved require @phase == :briefing
+
+  @office.tick(false)
+  if @office.ending is not none { @office = Office(@day.plan()) }
+}
+
+// The claims in app.stet leave no other way to move on a day that's being played.
+fn play_tick(edit played: Office, edit pause_button: Button) {
+  claim if old played.ending is none {
+    played.holds == old played.holds + [(old pause_button).is_held_throughout()]
+  }
+
+  played.tick(pause_button.pauses_next_tick())
 }
 
 task close_the_day {
