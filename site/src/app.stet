@@ -8,6 +8,7 @@ import ./report { Report }
 import ./stage { Stage }
 import ./office
 import ./button
+import ./saved
 
 // Only the game's clock moves the day on, and only the space bar and the button hold it.
 claim never uses office.Office.tick except [
@@ -19,6 +20,9 @@ claim never uses office.Office.tick except [
 
 claim never uses button.Button.pauses_next_tick except [game.play_tick]
 claim never uses button.Button.press except [press_key, HoldButton]
+
+// Nothing else can overwrite the saved stars.
+claim never uses Storage.set except [saved.keep_best, saved.toggle_mute]
 
 view Page() {
   <div id="top" class="page light" on.keydown={press_key(event)} on.keyup={release_key(event)}>

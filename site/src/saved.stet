@@ -1,23 +1,13 @@
 // What the browser remembers between visits.
-import json { Json }
 import storage
+import ./records { Records }
 import ./week { Day }
 
-type Stars = Int where 0 <= it <= 3
+live slot = storage.slot("records", Records())
 
-// The most stars earned on each day, by the day's name.
-data Records { stars: Map<Text, Stars> = Map() }
-Records is Json
+pub fn best_stars(day: Day) -> Int { @slot.value.best(day) }
 
-live records = storage.slot("records", Records {})
-
-pub fn best_stars(day: Day) -> Int { @records.value.stars.get(day.name) else 0 }
-
-pub fn keep_best(day: Day, stars: Int) {
-  @records.change(it => {
-    if stars > (it.stars.get(day.name) else 0) { it.stars[day.name] = stars }
-  })
-}
+pub fn keep_best(day: Day, stars: Int) { @slot.change(it => it.keep_best(day, stars)) }
 
 // A returning player starts at the first day that they haven't won.
 pub fn first_day_to_win() -> Day {

@@ -1,5 +1,5 @@
 import test_tabs { css, open_tab, wait }
-import ./helpers { start_day, win_monday }
+import ./helpers { hold_space, start_day, win_monday }
 
 with test_tabs
 
@@ -21,4 +21,50 @@ test "records that can't be read count as none" {
   tab.store(:local, "records", each(`{"stars":{"monday":9}}`, "mug"))
   tab.reload()
   expect tab.count(css("nav .lit")) == 0 and tab.is_visible("Start Monday")
+}
+
+test "a worse win leaves a day's stars alone, and a better one raises them" {
+  (before, after) = each((1, 2), (2, 2), (3, 3))
+  tab = start_day("Monday")
+  tab.store(:local, "records", "\{\"stars\":\{\"monday\":{before},\"friday\":1}}")
+
+  // This hand is too heavy for the third star.
+  wait(2450ms)
+  hold_space(tab, 4s)
+  wait(5s)
+  hold_space(tab, 4s)
+  wait(2s)
+  expect tab.count(css(".met")) == 2
+  tab.reload()
+  expect tab.count(css("[aria-label=Monday] .lit")) == after
+  expect tab.count(css("[aria-label=Friday] .lit")) == 1
+}
+
+test "stars that another tab has just saved survive this tab's win" {
+  tab = start_day("Monday")
+  tab.store(:local, "records", `{"stars":{"tuesday":2}}`, is_heard: false)
+  win_monday(tab)
+  expect tab.stored(:local, "records") == `{"stars":{"tuesday":2,"monday":3}}`
+}
+
+test "two tabs that win at once with different stars keep the better" {
+  heavy = start_day("Monday")
+  light = open_tab("/")
+  light.set_frame_rate(20)
+  light.click("Start Monday")
+  wait(2450ms)
+  for tab in [heavy, light] { tab.key_down("space") }
+  wait(3s)
+  light.key_up("space")
+  wait(1s)
+  heavy.key_up("space")
+  wait(7s)
+  for tab in [heavy, light] { tab.key_down("space") }
+  wait(2s)
+  light.key_up("space")
+  wait(1s)
+  heavy.key_up("space")
+  wait(2s)
+  expect light.count(css(".met")) == 3 and heavy.count(css(".met")) == 2
+  for tab in [heavy, light] { expect tab.count(css("[aria-label=Monday] .lit")) == 3 }
 }
