@@ -76,6 +76,9 @@ pub fn Office.new(plan: Plan) -> Office {
 }
 
 pub fn Office.tick(edit self, is_paused: Bool) {
+  claim never panics
+  claim terminates
+
   // Nobody gets any crosser, or starts a reply, unless mail about the mug has just reached them.
   claim every desk in 0..@workers.size {
     @workers[desk].marks <= old @workers[desk].marks or @post.has_new_mail(desk)

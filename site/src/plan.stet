@@ -20,6 +20,10 @@ pub fn Errand.due(self) -> Int { @sent_at + @allowed }
 // The seats go row by row.
 pub data Plan { columns: Int, seats: List<Seat>, rugs: List<Rug>, errands: List<Errand> }
   where columns >= 1
+    and has_seat(seats, :maud)
+    and errands.all(errand => has_seat(seats, errand.from) and has_seat(seats, errand.to))
+
+fn has_seat(seats: [Seat], person: Person) -> Bool { seats.any(seat => seat.person == person) }
 
 pub fn Plan.rows(self) -> Int { Int(@seats.size).ceil_div(@columns) }
 
