@@ -7,13 +7,20 @@ pub type Kind = opener | reply(parent: Size) | urgent(to: Size, errand: Size)
 
 pub data Message { author: Size, kind: Kind, sent_at: Int }
 
-pub fn Message.is_in_thread(self) -> Bool { @kind is not :urgent(_, _) }
+// Many claims rely on this and on `parent`, as the code does, so each has a claim of its own.
+pub fn Message.is_in_thread(self) -> Bool {
+  claim result == (@kind is :opener | :reply(_))
+
+  @kind is not :urgent(_, _)
+}
 
 pub spec fn Message.is_errand(self, index: Size) -> Bool {
   @kind is :urgent(_, errand) and errand == index
 }
 
 pub fn Message.parent(self) -> Size? {
+  claim every id: Size { (result == id) == (@kind == :reply(id)) }
+
   if @kind is :reply(parent) { parent } else { none }
 }
 
