@@ -62,10 +62,20 @@ pub fn Score.new(office: Office) -> Score {
   claim result.replies == office.post.sent.count(message => message.parent() is not none)
   claim result.held_ticks == office.holds.count(is_held => is_held)
 
+  urgent = urgent_mail(office)
+
+  // This step only makes the proof quicker.
+  prove every id, time in office.post.delivered_at {
+    if office.post.sent[id].kind is :urgent(_, index) {
+      errand = office.plan.errands[index]
+      time <= errand.sent_at + errand.allowed or any letter in urgent { letter.is_late() }
+    }
+  }
+
   Score {
     has_died: office.ending == :died,
     replies: office.post.sent.count(message => message.kind is :reply(_)),
-    late: urgent_mail(office).count(urgent => urgent.is_late()),
+    late: urgent.count(letter => letter.is_late()),
     held_ticks: office.holds.count(is_held => is_held),
   }
 }
