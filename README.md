@@ -24,7 +24,11 @@ and M mutes it. There are five days, and each takes at most 48 seconds.
 - When the dots are full, the person writes one reply, to the last message that they got. They
   ignore what arrives while they type.
 - Someone who is away still gets mail, but doesn't type or calm down until they're back.
+- A message takes a second to cross the office. Held mail piles up above its desk, and a pile is red
+  if letting go would set that person off, and otherwise blue.
 - Urgent mail annoys nobody, and a pause holds it like any other.
+- The thread dies, and the day ends, once nobody is writing and all mail has been delivered, urgent
+  mail included. Urgent mail that was planned for that moment or later is never sent.
 - You win if the thread dies by 17:00 and no urgent mail was late. Few replies and little pausing
   each earn another star. The browser remembers your stars.
 
@@ -32,33 +36,66 @@ Nothing is random, so the same presses always give the same day.
 
 ## What's proved
 
-These hold for any floor plan and any pattern of pauses. They're about the game's rules, in
-post.stet, worker.stet, office.stet, score.stet and family.stet, and not about what's drawn.
-That the code never panics isn't proved.
+The game runs in ticks, 20 to the second. These hold for any floor plan and any pattern of pauses.
+There's one exception throughout: if the thread outlasts the day, the server delivers what's left at
+17:00, even if it's in the air or the button is held, and nobody reads that.
 
-- **Pausing never loses or reorders a message.** Nothing arrives during a pause, and the first tick
-  after one delivers all that was waiting. Each inbox is in the order of sending. When the day
-  ends, everything that was sent is in the inbox of everyone it was for. (At 17:00 the server
-  delivers what's left, even if the button is held.)
+- **Pausing never loses or reorders a message.** A message arrives on the first tick that isn't
+  paused, once it has had its second to cross the office. Each inbox is in the order of sending.
+  When the day ends, everything that was sent is in the inbox of everyone it was for.
+- **Each urgent message in the plan is sent,** once, at its time and between the right people,
+  whether or not the mail is paused, unless the day is over by then.
+- **Mail goes to the right desks, and no others:** Maud's first to everyone else, a reply to everyone
+  else who shares a rug with its author, and urgent mail to its one reader.
 - **Someone on several lists gets only one copy.** No inbox ever has a message twice.
-- **Workers react only to mail that has reached them.** A dot fills only on a tick when mug mail
-  reaches that desk, and a worker has a reply to write exactly when their dots are full. Each reply answers
-  a message that had been delivered to its author.
-- **A bundle is answered only once,** and fills at most one dot.
+- **Workers react only to mail that has reached them, and they do react.** A dot fills exactly when
+  mug mail reaches someone who isn't writing, and a bundle fills just one. A dot fades after four
+  quiet seconds at the desk, and not before.
+- **Full dots lead to exactly one reply,** unless 17:00 comes first. It answers the last mug mail in
+  the bundle that filled them, and is sent after that person's typing time, which doesn't run while
+  they're away. Their dots then empty. There are no other replies, and no bundle is answered twice.
 - **Every reply in the final tree has exactly one parent,** which is an earlier message in the
   tree. The tree has each message of the thread once, and only Maud's first has no parent.
-- **A day counts as won only if** nobody is still writing, and each urgent message that was sent
-  arrived by its deadline.
+- **A day is won exactly when** the thread has died, and each urgent message that was planned for
+  before then arrived by its deadline. The thread dies as soon as nobody is writing and no mail is
+  left. A lost day earns no stars, and a win earns one, and one more for each par that it meets.
+- **A tick of the office always ends, and never panics.** That isn't proved of any other code, and
+  the other claims are about calls that return.
+
+**Each of the five days can be won with three stars.** The compiler shows that by playing the pauses
+in solutions.stet, so a day that's retuned may need new ones.
+
+Three proofs reach into the page. No claim says what's drawn, so each stops short of the screen.
+
+- **The button alone decides which ticks are paused.** A tick of play is paused exactly when the
+  button is down and hasn't come up since the tick before. It's down while any key or pointer grips
+  it. No code can tick a day in play without asking it. Which keys and clicks grip it and let it go
+  is only tested. This relies on Stet's experimental model of a page's vars.
+- **Letting go sets off nobody whose pile is blue,** and everyone whose pile is red, unless it's
+  about to be 17:00. When the advice is "It's safe to let go", it sets off nobody at all. These are
+  about the tick after letting go, so mail that lands later may still set someone off.
+- **Recording a day's stars keeps the best,** and never lowers any day's. Only `keep_best` and
+  `toggle_mute` in saved.stet write to storage. That those two lines do nothing else, and that the
+  page passes the stars that were earned, is only tested. Records that can't be read count as none.
+
+## What's checked as it runs
+
+A floor plan has to seat Maud and everyone that its urgent mail names, plan nothing before 9:00, and
+start nobody with full dots. That's checked when a plan is made, which for the five days is when the
+page is built.
 
 ## What's only tested
 
-- Who a message is for: that the rugs make the right lists, and that a reply goes to those.
-- That workers do reply, how long they take, and how their dots fade.
+- That the game agrees with a separate, plain model of its rules, in model.tests, on the five days
+  and on made-up offices.
 - That each day rages on if it's left alone, that a scripted player with human margins can earn
   all three stars, and that a storm in full swing can still be broken. No person has playtested it.
-- The counts, the stars, the advice, and the tree's layout, in which no two lines cross.
-- The page itself: the button under keys, a mouse and a finger, the figures and drawings, the saved
-  stars, and the fit on small screens. The tests check when sounds are due, but not how they sound.
+- The numbers on the piles, the count of late mail, when each piece of advice is given, and the
+  tree's counts and layout, in which no two lines cross.
+- The page itself: the clock's speed, the button under keys, a mouse and a finger, that a right
+  click doesn't hold it, each day played to three stars, the figures and drawings, the saved stars
+  in one tab and in two, and the fit on small screens. The tests check when sounds are due, but not
+  how they sound.
 
 ## The code
 
@@ -66,8 +103,8 @@ It's all in site/src, where a file's tests and styles are beside it.
 
 | | |
 |-|-|
-| The rules | clock, message, post, people, worker, plan, office, score, button |
-| The five days and their words | week, floor_plans, script |
+| The rules | clock, message, post, people, worker, plan, office, score, button, records |
+| The five days and their words | week, floor_plans, solutions, script |
 | What's worked out for showing | geometry, traffic, history, family, coach, cues, looks |
 | The page's state | game, saved, sound |
 | The views of play | app, header, briefing, goals, stage, floor, desk, face, envelopes, shouts, timeline, feed, hold_button |

@@ -10,7 +10,7 @@ import ./office
 import ./button
 import ./saved
 
-// Only the game's clock moves the day on, and only the space bar and the button hold it.
+// A day in play can't move on without asking the button, and only the keys and HoldButton press it.
 claim never uses office.Office.tick except [
   game.play_tick,
   game.preview_tick,
@@ -21,7 +21,7 @@ claim never uses office.Office.tick except [
 claim never uses button.Button.pauses_next_tick except [game.play_tick]
 claim never uses button.Button.press except [press_key, HoldButton]
 
-// Nothing else can overwrite the saved stars.
+// Nothing else writes to the browser's storage, where the stars are kept.
 claim never uses Storage.set except [saved.keep_best, saved.toggle_mute]
 
 view Page() {
