@@ -45,8 +45,8 @@ There's one exception throughout: if the thread outlasts the day, the server del
   When the day ends, everything that was sent is in the inbox of everyone it was for.
 - **Each urgent message in the plan is sent,** once, at its time and between the right people,
   whether or not the mail is paused, unless the day is over by then.
-- **Mail goes to the right desks, and no others:** Maud's first to everyone else, a reply to everyone
-  else who shares a rug with its author, and urgent mail to its one reader.
+- **Mail goes to the right desks, and no others:** Maud's first to everyone else, a reply to
+  everyone else who shares a rug with its author, and urgent mail to its one reader.
 - **Someone on several lists gets only one copy.** No inbox ever has a message twice.
 - **Workers react only to mail that has reached them, and they do react.** A dot fills exactly when
   mug mail reaches someone who isn't writing, and a bundle fills just one. A dot fades after four
