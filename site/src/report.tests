@@ -48,6 +48,23 @@ test "a day that's left alone is lost, and can be played again from the start" {
   expect figures(tab) == ["0", "0.0 s", "0"]
 }
 
+// Everyone has finished typing by 16:45, so letting go would have won.
+test "a player who never lets go of the last bundle isn't told that people are still replying" {
+  tab = start_day("Monday")
+  tab.set_frame_rate(5)
+  wait(43s)
+  tab.key_down("space")
+  wait(4.5s)
+  expect tab.is_visible("It's safe to let go.")
+  wait(1s)
+  expect tab.texts(css(".stamp")) == ["Undelivered"]
+  wait(2s)
+  expect tab.texts(css(".story > *")) == [
+    "The mail didn't get through.",
+    "After 101 replies, nobody was writing at 17:00, but mail was still waiting. Let go before the day ends.",
+  ]
+}
+
 test "pressing the space bar as the day ends doesn't skip the report" {
   tab = start_day("Monday")
   tab.set_frame_rate(5)
