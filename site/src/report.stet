@@ -5,6 +5,7 @@ import ./game
 import ./goals { Goals }
 import ./deliveries { Deliveries }
 import ./office { Office, left_alone }
+import ./outcome { outcome_of }
 import ./score { Score }
 import ./thread { Thread }
 import ./week { Day }
@@ -60,7 +61,7 @@ view Verdict(day: Day, office: Office) {
   <section class="verdict sheet" class.won={score.is_won()}>
     <div class="story">
       // The focus comes here and not to a button, which a late press of the space bar would click.
-      <h2 tabindex="-1" autofocus>{headline(score)}</h2>
+      <h2 tabindex="-1" autofocus>{outcome_of(office).headline}</h2>
       <p>{summary(day, office, score)}</p>
     </div>
     <Goals day={day} score={score}/>
@@ -72,11 +73,6 @@ view Verdict(day: Day, office: Office) {
       <button class.primary={next is none} on.click={game.start()}>"Play {day.title} again"</button>
     </div>
   </section>
-}
-
-fn headline(score: Score) -> Str {
-  if score.is_won() { return "Silence, at last." }
-  if score.has_died { "Quiet, but at a price." } else { "They're still replying." }
 }
 
 fn summary(day: Day, office: Office, score: Score) -> Text {

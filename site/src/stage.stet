@@ -3,6 +3,7 @@ import ./clock { in_seconds, time_of_day }
 import ./coach
 import ./floor { Floor }
 import ./game
+import ./outcome { outcome_of }
 import ./timeline { Timeline }
 
 pub view Stage() {
@@ -43,6 +44,6 @@ view Figures() {
 
 view Stamp() {
   <p class="stamp" class.won={game.current_score.is_won()} role="status">
-    if game.current_score.has_died { "Thread closed" } else { "Still going" }
+    {outcome_of(game.office).stamp}
   </p>
 }

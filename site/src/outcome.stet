@@ -1,0 +1,26 @@
+// How a day turned out, as the stamp and the report put it.
+import ./clock { ticks_per_second }
+import ./office { Office }
+import ./score { Score }
+
+pub table Outcome | stamp: Str      | headline: Str {
+  won             | "Thread closed" | "Silence, at last."
+  late            | "Thread closed" | "Quiet, but at a price."
+  still_replying  | "Still going"   | "They're still replying."
+}
+
+pub fn outcome_of(office: Office) -> Outcome {
+  // People are blamed only if one of them is writing, or sent a reply within the last second.
+  claim if result == :still_replying {
+    (any worker in office.workers { worker.draft is not none }) or any message in office.post.sent {
+      message.kind is :reply(_) and office.post.now - message.sent_at < ticks_per_second
+    }
+  }
+
+  // Every other outcome says that the office is quiet.
+  claim result == :still_replying or every worker in office.workers { worker.draft is none }
+  claim (result is :won | :late) == (office.ending == :died)
+
+  if office.ending != :died { return :still_replying }
+  if Score(office).is_won() { :won } else { :late }
+}
