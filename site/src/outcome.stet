@@ -1,12 +1,14 @@
 // How a day turned out, as the stamp and the report put it.
 import ./clock { ticks_per_second }
 import ./office { Office }
+import ./post { flight_ticks }
 import ./score { Score }
 
 pub table Outcome | stamp: Str      | headline: Str {
   won             | "Thread closed" | "Silence, at last."
   late            | "Thread closed" | "Quiet, but at a price."
   still_replying  | "Still going"   | "They're still replying."
+  undelivered     | "Undelivered"   | "The mail didn't get through."
 }
 
 pub fn outcome_of(office: Office) -> Outcome {
@@ -21,6 +23,17 @@ pub fn outcome_of(office: Office) -> Outcome {
   claim result == :still_replying or every worker in office.workers { worker.draft is none }
   claim (result is :won | :late) == (office.ending == :died)
 
-  if office.ending != :died { return :still_replying }
-  if Score(office).is_won() { :won } else { :late }
+  if office.ending == :died {
+    return if Score(office).is_won() { :won } else { :late }
+  }
+
+  if is_anyone_replying(office) { :still_replying } else { :undelivered }
+}
+
+fn is_anyone_replying(office: Office) -> Bool {
+  post = office.post
+  office.workers.any(worker => worker.draft is not none)
+    or post.sent.any(
+      message => message.kind is :reply(_) and post.now < message.sent_at + flight_ticks
+    )
 }

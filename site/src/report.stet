@@ -78,16 +78,19 @@ view Verdict(day: Day, office: Office) {
 fn summary(day: Day, office: Office, score: Score) -> Text {
   replies = score.replies.with_noun("reply", "replies")
   late = score.late.with_noun("urgent message was", "urgent messages were")
-  if not score.has_died {
-    advice = if score.late > 0 {
-      "{late} late, too."
-    } else {
-      "Hold while people type, and keep holding until the red bundles turn blue."
-    }
-
-    return "The thread outlasted the day, with {replies}. {advice}"
+  died = "The thread died at {time_of_day(office.post.now)}, after {replies}."
+  (story, advice) = match outcome_of(office) {
+    :won => return "{died} {day.epilogue()}"
+    :late => return "{died} But {late} late."
+    :still_replying => (
+      "The thread outlasted the day, with {replies}.",
+      "Hold while people type, and keep holding until the red bundles turn blue.",
+    )
+    :undelivered => (
+      "After {replies}, nobody was writing at 17:00, but mail was still waiting.",
+      "Let go before the day ends.",
+    )
   }
 
-  ending = if score.is_won() { Text(day.epilogue()) } else { "But {late} late." }
-  "The thread died at {time_of_day(office.post.now)}, after {replies}. {ending}"
+  if score.late > 0 { "{story} {late} late, too." } else { "{story} {advice}" }
 }

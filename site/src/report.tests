@@ -42,7 +42,10 @@ test "a day that's left alone is lost, and can be played again from the start" {
   wait(49s)
   expect tab.is_visible("Still going") and tab.texts(css("time")) == ["17:00"]
   wait(1s)
-  expect tab.is_visible("They're still replying.")
+  expect tab.texts(css(".story > *")) == [
+    "They're still replying.",
+    "The thread outlasted the day, with 110 replies. Hold while people type, and keep holding until the red bundles turn blue.",
+  ]
   expect tab.texts(css(".goals b")) == ["not ended", "110", "0.0 s"]
   tab.click("Play Monday again")
   expect figures(tab) == ["0", "0.0 s", "0"]
@@ -71,7 +74,7 @@ test "pressing the space bar as the day ends doesn't skip the report" {
   hold_space(tab, 51s)
   tab.press("space")
   expect tab.is_visible(
-    "The thread outlasted the day, with 0 replies. 8 urgent messages were late, too."
+    "After 0 replies, nobody was writing at 17:00, but mail was still waiting. 8 urgent messages were late, too."
   )
 }
 
