@@ -106,6 +106,14 @@ test "a pile is red while it would make its reader reply" {
   expect tab.count(css(".provoking")) == 0 and tab.count(css(".tray-tom .pile")) == 1
 }
 
+test "between letting go and the next tick, the advice doesn't call the office quiet" {
+  tab = start_day("Monday")
+  wait(2.5s)
+  hold_space(tab, 2.3s)
+  expect tab.count(css(".pile")) == 8 and tab.count(css(".provoking")) == 1
+  expect tab.texts(css(".coach")) == ["Delivering the held mail."]
+}
+
 test "urgent mail counts down, and is late if it's held too long" {
   tab = start_day("Monday")
   tab.key_down("space")
