@@ -56,6 +56,11 @@ fn red_piles(office: Office) -> Int {
 }
 
 fn about_a_lull(office: Office) -> Text {
+  // The office is called quiet only when no mug mail is on its way to anyone.
+  proved require every id in 0..office.post.sent.size {
+    every desk in 0..office.workers.size { not office.is_on_its_way(id, desk) }
+  }
+
   waiting = office.workers.filter(worker => worker.draft is not none)
   next = waiting.min_by(worker => worker.seat.back_at) else return "All quiet."
   "Quiet for now, but {next.seat.person.title} is back at {time_of_day(next.seat.back_at)} with something to say."
