@@ -26,7 +26,11 @@ pub fn advice(office: Office, is_holding: Bool) -> Text {
   }
 
   if not traffic.flights(office, 0.0).is_empty() { return "There's mail about the mug in the air." }
-  if not is_holding { return about_a_lull(office) }
+  if not is_holding {
+    // The piles stay until the first tick after letting go.
+    return if has_mug_mail_left(office) { "Delivering the held mail." } else { about_a_lull(office) }
+  }
+
   red = red_piles(office)
   if red > 0 {
     "Letting go now would set off {red.with_noun("reply", "replies")}."
@@ -38,6 +42,10 @@ pub fn advice(office: Office, is_holding: Bool) -> Text {
 fn has_pressing_mail(office: Office) -> Bool {
   score.urgent_mail(office)
     .any(urgent => not urgent.is_delivered and urgent.spare <= ticks_per_second)
+}
+
+fn has_mug_mail_left(office: Office) -> Bool {
+  office.post.sent[office.post.delivered_at.size..].any(message => message.is_in_thread())
 }
 
 fn red_piles(office: Office) -> Int {
