@@ -1,5 +1,6 @@
 import test_tabs { css, wait }
 import ./helpers { start_day }
+import ./week { Day }
 
 with test_tabs
 
@@ -14,4 +15,20 @@ test "urgent mail that's held for Kofi doesn't hide his third dot" {
   dots = tab.bounding_boxes(css(".kofi .slot"))
   tag = tab.bounding_box(css(".floor .urgent .tag"))
   expect dots.size == 3 and not tag.overlaps(dots[2])
+}
+
+// By 16:50, the day's urgent mail has all landed, and the first wave has piled up.
+test "nothing that stays put in the office covers anyone's dots" {
+  set_time_limit(120s)
+  day = each(Day.all)
+  tab = start_day(day.title)
+  tab.set_frame_rate(5)
+  wait(2.5s)
+  tab.key_down("space")
+  wait(44.5s)
+  expect tab.count(css(".floor .urgent")) == day.plan().errands.size
+  dots = tab.bounding_boxes(css(".floor .slot"))
+  for thing in tab.bounding_boxes(css(".floor :is(.urgent, .pile, .label)")) {
+    expect not dots.any(dot => dot.overlaps(thing))
+  }
 }
