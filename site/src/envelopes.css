@@ -22,7 +22,8 @@ text { font-size: 15px; font-weight: 700; text-anchor: middle }
 @media (prefers-reduced-motion: no-preference) {
   .ping circle { animation: ripple 0.45s ease-out }
   .ping text { animation: rise 0.7s ease-out forwards }
-  .pressing { animation: throb 0.2s infinite alternate }
+  /* It swells upward, away from the dots. */
+  .pressing { animation: throb 0.2s infinite alternate; transform-box: fill-box; transform-origin: bottom }
   .delivered { animation: fade 1.2s ease-in forwards }
 }
 
@@ -35,7 +36,7 @@ text { font-size: 15px; font-weight: 700; text-anchor: middle }
 }
 
 @keyframes throb {
-  to { scale: 1.15 }
+  to { scale: 1.08 }
 }
 
 @keyframes fade {

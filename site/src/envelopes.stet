@@ -81,7 +81,7 @@ view Ping(office: Office, desk: Size) {
   </g>
 }
 
-// The ring round it runs out at the deadline.
+// The ring round it runs out at the deadline. At a desk, it fits between the pile and the dots.
 pub view UrgentLetter(urgent: Urgent) {
   share = max(F64(urgent.spare) / F64(urgent.errand.allowed), 0.0)
 
@@ -91,7 +91,7 @@ pub view UrgentLetter(urgent: Urgent) {
     class.delivered={urgent.is_delivered}
     class.late={urgent.is_late()}
   >
-    <g transform="translate(0 34)">
+    <g transform="translate(0 26)">
       <circle class="dial" r="25"/>
       <circle
         class="time-left"
@@ -101,8 +101,8 @@ pub view UrgentLetter(urgent: Urgent) {
         transform="rotate(-90)"
       />
       <g transform="scale(1.15)"><Envelope/></g>
-      <rect class="tag" x="-33" y="20" width="66" height="23" rx="11.5"/>
-      <text y="37">
+      <rect class="tag" x="-33" y="14" width="66" height="23" rx="11.5"/>
+      <text y="31">
         if urgent.is_late() {
           "LATE"
         } else if urgent.is_delivered {
