@@ -66,6 +66,17 @@ test "the day without the player has a tree of its own" {
   expect tab.count(css(".node")) == 7
 }
 
+test "the day without the player can be read by keyboard" {
+  set_time_limit(120s)
+  tab = start_day("Monday")
+  win_monday(tab)
+  tab.click("Without you")
+  tab.press_in("Show as an outline", "space")
+  tab.press_in(css("[role=tree]"), "home")
+  tab.press("enter")
+  expect tab.has_text(css(".facts"), "led to 110 replies in all.")
+}
+
 fn place_of(tab: BrowserTab, id: Int) -> (F64, F64) {
   transform = tab.attribute(css(".node-{id}"), "transform") else ""
   numbers = transform
