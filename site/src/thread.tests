@@ -77,6 +77,34 @@ test "the day without the player can be read by keyboard" {
   expect tab.has_text(css(".facts"), "led to 110 replies in all.")
 }
 
+test "wherever a pointer can pick a face, the keys can pick the same message" {
+  set_time_limit(120s)
+  tab = start_day("Monday")
+  win_monday(tab)
+  var trees_seen = 0
+  for title in tab.texts(css("[role=tab]")) {
+    tab.click(title)
+    if tab.count(css(".node")) == 0 { continue }
+    trees_seen += 1
+    tab.click(css(".node-2 > g"))
+    picked = tab.texts(css("aside"))
+    tab.click(css(".node-0 > g"))
+
+    // Nothing but keys from here on, until the picture is back.
+    tab.focus(title)
+    for _ in 0..8 {
+      if not tab.is_focused("Show as an outline") { tab.press("tab") }
+    }
+
+    for key in ["space", "tab", "down", "enter"] { tab.press(key) }
+
+    expect tab.texts(css("aside")) == picked
+    tab.click("Show as an outline")
+  }
+
+  expect trees_seen == 2
+}
+
 fn place_of(tab: BrowserTab, id: Int) -> (F64, F64) {
   transform = tab.attribute(css(".node-{id}"), "transform") else ""
   numbers = transform
