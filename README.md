@@ -116,4 +116,4 @@ Three parts that might have fitted are left out:
 - **dialog.** The briefing sits beside a live preview of the storm, which a modal dialog would cover.
 - **shortcuts, for the space bar.** It reports a press, and the pause needs the release too.
 - **tree_view, for the family tree's picture.** It draws nested rows, and the picture needs an axis
-  of time. It does draw the Outline tab, which is the way to read the thread by keyboard.
+  of time. It does draw each tree's outline, which is the way to read a thread by keyboard.

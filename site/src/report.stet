@@ -19,7 +19,6 @@ pub view Report(day: Day, office: Office) {
 
 table Detail | title: Str {
   tree       | "Family tree"
-  outline    | "Outline"
   unchecked  | "Without you"
   urgent     | "Urgent mail"
 }
@@ -40,7 +39,7 @@ view Details(office: Office) {
     </tabs.Tabs>
     <tabs.Panel id="details">
       match @shown {
-        :tree | :outline => <Thread office={office} is_outline={@shown == :outline}/>
+        :tree => <Thread office={office}/>
         :unchecked => {
           <p class="comparison">
             "With nobody at the button, there would have been "

@@ -1,3 +1,4 @@
+label { width: fit-content; margin-bottom: 0.6rem }
 .thread { display: grid; grid-template-columns: minmax(0, 1fr) 19rem; gap: 1.2rem }
 .muted { margin-top: 0.4rem; font-size: 0.85rem }
 

@@ -6,12 +6,16 @@ import ./office { Office }
 import ./outline { Outline }
 import ./tree_picture { TreePicture }
 
-pub view Thread(office: Office, is_outline: Bool = false) {
+pub view Thread(office: Office) {
   live nodes = family.tree_of(office.post)
   var selected: Size = last_word(office)
 
+  // A face can only be picked with a pointer, so every tree offers its outline for the keys.
+  var is_outline = false
+
+  <label><input type="checkbox" checked={edit @is_outline}/>"Show as an outline"</label>
   <div class="thread">
-    if is_outline {
+    if @is_outline {
       <Outline office={office} nodes={@nodes} selected={@selected} on.select={@selected = value}/>
     } else {
       <Drawing office={office} nodes={@nodes} selected={@selected} on.select={@selected = value}/>

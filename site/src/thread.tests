@@ -43,13 +43,13 @@ test "the outline nests the same replies, and the keys choose one" {
   set_time_limit(120s)
   tab = start_day("Monday")
   win_monday(tab)
-  tab.click("Outline")
+  tab.click("Show as an outline")
   expect tab.count(css("[role=treeitem][aria-level='1']")) == 1
   expect tab.count(css("[role=treeitem][aria-level='2']")) == 6
   tab.press_in(css("[role=tree]"), "up")
   tab.press("enter")
   expect tab.texts(css("aside b")) == ["Dev", "Maud"]
-  tab.click("Family tree")
+  tab.click("Show as an outline")
   expect tab.texts(css(".chosen .name")) == ["Dev"]
 }
 
@@ -96,7 +96,7 @@ test "wherever a pointer can pick a face, the keys can pick the same message" {
       if not tab.is_focused("Show as an outline") { tab.press("tab") }
     }
 
-    for key in ["space", "tab", "down", "enter"] { tab.press(key) }
+    for key in ["space", "tab", "home", "down", "enter"] { tab.press(key) }
 
     expect tab.texts(css("aside")) == picked
     tab.click("Show as an outline")
