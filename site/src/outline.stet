@@ -13,7 +13,11 @@ pub view Outline(office: Office, nodes: [Node], selected: Size, on.select: Size)
     if Size.of(value.to_int() else return) is some(id) { on.select(id) }
   })
 
-  <tree_view.Rows tree={@tree} label="The thread's outline" style.height="28rem"/>
+  live generations = nodes.map(node => family.ancestry(office.post, node.id).size).max() else 1
+
+  <div class="outline" style.--generations={@generations}>
+    <tree_view.Rows tree={@tree} label="The thread's outline" style.height="28rem"/>
+  </div>
 }
 
 fn item_of(office: Office, node: Node) -> trees.Item {
