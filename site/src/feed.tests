@@ -27,3 +27,14 @@ test "urgent mail is listed until it's delivered" {
   wait(1s)
   expect tab.is_visible("No urgent mail is waiting.")
 }
+
+// By 14:30, six have been sent, and the last of them can still be on time.
+test "a long hold leaves the newest urgent mail readable" {
+  set_time_limit(120s)
+  tab = start_day("Monday")
+  tab.set_frame_rate(5)
+  tab.key_down("space")
+  wait(33s)
+  expect tab.texts(css(".errand b")).last() == "Logo is upside down"
+  for card in tab.bounding_boxes(css(".queue .errand")) { expect card.height >= 36.0 }
+}
