@@ -1,5 +1,6 @@
 import test_tabs { css, wait }
 import ./helpers { start_day }
+import ./week { Day }
 
 with test_tabs
 
@@ -37,4 +38,38 @@ test "a long hold leaves the newest urgent mail readable" {
   wait(33s)
   expect tab.texts(css(".errand b")).last() == "Logo is upside down"
   for card in tab.bounding_boxes(css(".queue .errand")) { expect card.height >= 36.0 }
+}
+
+// Wednesday has the most urgent mail.
+test "however long the hold, each card has room for its words" {
+  set_time_limit(120s)
+  (width, height) = each((375, 660), (844, 390), (1280, 800))
+  tab = start_day("Wednesday")
+  tab.resize(width, height)
+  tab.set_frame_rate(5)
+  tab.key_down("space")
+  for _ in 0..15 {
+    wait(3s)
+    cards = tab.bounding_boxes(css(".queue .errand"))
+    for index, words in tab.bounding_boxes(css(".queue .errand p")) {
+      expect words.height <= cards[index].height
+    }
+  }
+}
+
+// The most are waiting just after one is sent.
+test "however long the hold, urgent mail that can still be on time is listed" {
+  set_time_limit(120s)
+  day = each(Day.all)
+  tab = start_day(day.title)
+  tab.key_down("space")
+  var now = 1
+  for latest in day.plan().errands {
+    wait(50ms * (latest.sent_at - now))
+    now = latest.sent_at
+    listed = tab.texts(css(".errand b"))
+    for errand in day.plan().errands {
+      if errand.sent_at <= now <= errand.due() { expect listed.has(errand.subject) }
+    }
+  }
 }
