@@ -8,12 +8,17 @@ import ./script
 
 const latest_count = 10
 
+// The queue has room for this many. Any that have waited longer are already late.
+const most_cards = 2
+
 pub view UrgentQueue() {
   live waiting = score.urgent_mail(game.office).filter(urgent => not urgent.is_delivered)
 
   <section class="queue" aria-label="Urgent mail">
     if @waiting.is_empty() { <p class="none">"No urgent mail is waiting."</p> }
-    for urgent in @waiting { <UrgentCard urgent={urgent}/> }
+    for urgent in @waiting[max(Int(@waiting.size) - most_cards, 0)..] {
+      <UrgentCard urgent={urgent}/>
+    }
   </section>
 }
 
