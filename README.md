@@ -12,6 +12,24 @@ has been tried only in Chromium.
     stet prove          # proves the claims
     stet release        # writes the site to site/dist
 
+## Questions for the owner
+
+SPEC.md doesn't settle these.
+
+- **Should holding Maud's first message be enough?** One hold of about four seconds, just before it
+  lands, earns three stars on Monday and Tuesday, without bundling any replies. Deadlines that come
+  sooner would prevent it.
+- **Should urgent mail keep the thread alive?** It does, so the time at which the thread "died" can
+  be later than its last message. It could die as soon as the mug mail stops.
+- **Should a hold last through starting over?** R lets go of the button, even if a key or a finger
+  is still down, so the player has to press again.
+- **Should the preview give the whole day's replies?** It counts them as they come. With reduced
+  motion it stands at 10:25, and Monday reads "10 replies if nobody steps in", of the day's 110.
+- **Should one damaged record cost the others?** If one day's saved stars can't be read, as after an
+  edit by hand, all count as none. The old text is kept in the browser, as "records.unread".
+- **How small a screen should fit?** The smallest tested are 375 by 660 and 844 by 390. At 320 by
+  568 the button is half off the screen, and at 667 by 320 the last row of desks is cut off.
+
 ## How to play
 
 Hold the button or the space bar to pause delivery, and let go to deliver. R starts the day over,
@@ -26,7 +44,8 @@ and M mutes it. There are five days, and each takes at most 48 seconds.
 - Someone who is away still gets mail, but doesn't type or calm down until they're back.
 - A message takes a second to cross the office. Held mail piles up above its desk, and a pile is red
   if letting go would set that person off, and otherwise blue.
-- Urgent mail annoys nobody, and a pause holds it like any other.
+- Urgent mail annoys nobody, and a pause holds it like any other. The newest two that are waiting
+  are listed by the button.
 - The thread dies, and the day ends, once nobody is writing and all mail has been delivered, urgent
   mail included. Urgent mail that was planned for that moment or later is never sent.
 - You win if the thread dies by 17:00 and no urgent mail was late. Few replies and little pausing
@@ -65,15 +84,19 @@ There's one exception throughout: if the thread outlasts the day, the server del
 **Each of the five days can be won with three stars.** The compiler shows that by playing the pauses
 in solutions.stet, so a day that's retuned may need new ones.
 
-Three proofs reach into the page. No claim says what's drawn, so each stops short of the screen.
+Four proofs reach into the page. No claim says what's drawn, so each stops short of the screen.
 
 - **The button alone decides which ticks are paused.** A tick of play is paused exactly when the
   button is down and hasn't come up since the tick before. It's down while any key or pointer grips
-  it. No code can tick a day in play without asking it. Which keys and clicks grip it and let it go
-  is only tested. This relies on Stet's experimental model of a page's vars.
+  it. No code can tick a day in play without asking a button. That it asks the player's own, and
+  which keys and clicks grip it and let it go, is only tested. This relies on Stet's experimental
+  model of a page's vars.
 - **Letting go sets off nobody whose pile is blue,** and everyone whose pile is red, unless it's
   about to be 17:00. When the advice is "It's safe to let go", it sets off nobody at all. These are
   about the tick after letting go, so mail that lands later may still set someone off.
+- **The page doesn't call a storm a lull, or a lull a storm.** The advice speaks of a lull only when
+  no mug mail is on its way. The report says "They're still replying" only if someone is writing or
+  a reply was sent in the last second, and always if someone is writing.
 - **Recording a day's stars keeps the best,** and never lowers any day's. Only `keep_best` and
   `toggle_mute` in saved.stet write to storage. That those two lines do nothing else, and that the
   page passes the stars that were earned, is only tested. Records that can't be read count as none.
@@ -90,12 +113,14 @@ page is built.
   and on made-up offices.
 - That each day rages on if it's left alone, that a scripted player with human margins can earn
   all three stars, and that a storm in full swing can still be broken. No person has playtested it.
-- The numbers on the piles, the count of late mail, when each piece of advice is given, and the
-  tree's counts and layout, in which no two lines cross.
+- The numbers on the piles, the count of late mail, which goal each star is shown beside, when each
+  piece of advice is given, and the tree's counts and layout, in which no two lines cross.
 - The page itself: the clock's speed, the button under keys, a mouse and a finger, that a right
   click doesn't hold it, each day played to three stars, the figures and drawings, the saved stars
   in one tab and in two, and the fit on small screens. The tests check when sounds are due, but not
   how they sound.
+- That held mail never covers anyone's dots, that urgent mail which can still be on time is always
+  listed and readable, and that each tree can be read by keyboard, and its outline on a phone.
 
 ## The code
 
@@ -105,7 +130,7 @@ It's all in site/src, where a file's tests and styles are beside it.
 |-|-|
 | The rules | clock, message, post, people, worker, plan, office, score, button, records |
 | The five days and their words | week, floor_plans, solutions, script |
-| What's worked out for showing | geometry, traffic, history, family, coach, cues, looks |
+| What's worked out for showing | geometry, traffic, history, family, coach, outcome, cues, looks |
 | The page's state | game, saved, sound |
 | The views of play | app, header, briefing, goals, stage, floor, desk, face, envelopes, shouts, timeline, feed, hold_button |
 | The views afterward | report, thread, tree_picture, outline, deliveries |
