@@ -28,7 +28,8 @@ pub fn advice(office: Office, is_holding: Bool) -> Text {
   if not traffic.flights(office, 0.0).is_empty() { return "There's mail about the mug in the air." }
   if not is_holding {
     // The piles stay until the first tick after letting go.
-    return if has_mug_mail_left(office) { "Delivering the held mail." } else { about_a_lull(office) }
+    if has_mug_mail_left(office) { return "Delivering the held mail." }
+    return about_a_lull(office)
   }
 
   red = red_piles(office)
