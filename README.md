@@ -12,28 +12,11 @@ has been tried only in Chromium.
     stet prove          # proves the claims
     stet release        # writes the site to site/dist
 
-## Questions for the owner
-
-SPEC.md doesn't settle these.
-
-- **Should holding Maud's first message be enough?** One hold of about four seconds, just before it
-  lands, earns three stars on Monday and Tuesday, without bundling any replies. Deadlines that come
-  sooner would prevent it.
-- **Should urgent mail keep the thread alive?** It does, so the time at which the thread "died" can
-  be later than its last message. It could die as soon as the mug mail stops.
-- **Should a hold last through starting over?** R lets go of the button, even if a key or a finger
-  is still down, so the player has to press again.
-- **Should the preview give the whole day's replies?** It counts them as they come. With reduced
-  motion it stands at 10:25, and Monday reads "10 replies if nobody steps in", of the day's 110.
-- **Should one damaged record cost the others?** If one day's saved stars can't be read, as after an
-  edit by hand, all count as none. The old text is kept in the browser, as "records.unread".
-- **How small a screen should fit?** The smallest tested are 375 by 660 and 844 by 390. At 320 by
-  568 the button is half off the screen, and at 667 by 320 the last row of desks is cut off.
-
 ## How to play
 
 Hold the button or the space bar to pause delivery, and let go to deliver. R starts the day over,
-and M mutes it. There are five days, and each takes at most 48 seconds.
+and M mutes it. Starting over lets go of the button, even if a key or a finger is still down. There
+are five days, and each takes at most 48 seconds.
 
 - The rugs are mailing lists. Maud's message goes to everyone, and a reply goes to everyone on all
   of its author's lists.
@@ -46,12 +29,31 @@ and M mutes it. There are five days, and each takes at most 48 seconds.
   if letting go would set that person off, and otherwise blue.
 - Urgent mail annoys nobody, and a pause holds it like any other. The newest two that are waiting
   are listed by the button.
-- The thread dies, and the day ends, once nobody is writing and all mail has been delivered, urgent
-  mail included. Urgent mail that was planned for that moment or later is never sent.
-- You win if the thread dies by 17:00 and no urgent mail was late. Few replies and little pausing
-  each earn another star. The browser remembers your stars.
+- Holding Maud's message until the dots have faded makes urgent mail late, so no single hold that
+  begins before it lands wins any day. On Monday and Tuesday, an urgent message goes out with hers
+  at 9:00, and is due at 9:30.
+- **The thread dies** when its last mug mail is delivered, with nobody left writing. That's the time
+  that the report gives.
+- **The day ends** once the thread has died and the urgent mail that was sent has arrived too, which
+  may be later, or else at 17:00. Until then, pauses count and urgent mail can be late. Urgent mail
+  that was planned for that moment or later is never sent.
+- You win if the day ends with the thread dead and no urgent mail waiting or late. Few replies and
+  little pausing each earn another star.
+- The browser remembers your stars. If any day's can't be read, all count as none, and the old text
+  is kept in the browser, as "records.unread".
 
 Nothing is random, so the same presses always give the same day.
+
+## What the screen shows
+
+- The preview says how many replies the whole day has if nobody steps in. With reduced motion it's a
+  still picture, which shows every name and dot.
+- The smallest screens are 320 by 568 and 667 by 320. During play, the whole floor, the whole button
+  and the listed urgent mail show at once. The header and the timeline shrink or give way for that.
+- A held urgent letter leaves names, dots and piles clear, and a shout leaves the rugs' labels clear.
+- The timeline's key explains each of its colors, and its faces.
+- The hours above a tree are at least 10 pixels high when it's first shown, so a narrow tree may
+  label fewer of them.
 
 ## What's proved
 
