@@ -22,6 +22,25 @@ pub fn hold_space(tab: BrowserTab, time: Duration) {
   tab.key_up("space")
 }
 
+// Waits for the first tick on which the office's clock shows this time.
+pub fn wait_until(tab: BrowserTab, time: Str) {
+  // A minute takes 100 ms. Reading the clock is slow, so only the last one goes a tick at a time.
+  wait(100ms * max(minutes_of(time) - minutes_of(tab.texts(css("time"))[0]) - 1, 0))
+  while tab.texts(css("time"))[0] != time { wait(50ms) }
+}
+
+fn minutes_of(time: Str) -> Int {
+  parts = time.split(':').list().filter_map(part => part.to_int())
+  60 * parts[0] + parts[1]
+}
+
+pub fn hold_between(tab: BrowserTab, from: Str, to: Str) {
+  wait_until(tab, from)
+  tab.key_down("space")
+  wait_until(tab, to)
+  tab.key_up("space")
+}
+
 // Bundles Monday's first four replies, and then the two from the latecomers. That's 4.5 s of
 // pauses, and the thread dies on tick 311.
 pub fn win_monday(tab: BrowserTab) {

@@ -1,5 +1,5 @@
 import test_tabs { css, wait }
-import ./helpers { figures, hold_space, start_day, win_monday }
+import ./helpers { figures, hold_between, hold_space, start_day, wait_until, win_monday }
 
 with test_tabs
 
@@ -90,4 +90,29 @@ test "the table of urgent mail says how early or late each one was" {
   expect tab.texts(css("td .badge")) == ["0.6 s late", "4.0 s to spare", "3.5 s to spare"]
   expect tab.is_visible("Sign the lease") and tab.is_visible("12:10")
   expect tab.is_visible("Bea to Priya")
+}
+
+test "the thread dies with its last mug mail, and the day goes on until the lease arrives" {
+  tab = start_day("Monday")
+  hold_between(tab, "9:30", "10:00")
+  wait_until(tab, "11:29")
+  expect not tab.is_visible("Thread closed")
+  wait(1s)
+  expect tab.is_visible("Thread closed") and tab.texts(css("time")) == ["11:30"]
+  wait(1s)
+  expect tab.is_visible("The thread died at 11:28, after 6 replies. The mug was in the microwave.")
+  expect tab.texts(css(".met b")) == ["0 late", "6", "3.0 s"]
+}
+
+test "holding only urgent mail counts as pausing, but doesn't keep the thread alive" {
+  (until, ending, goals, stars) = each(
+    ("11:50", "The mug was in the microwave.", "0 late, 6, 5.1 s", 3),
+    ("12:30", "But 1 urgent message was late.", "1 late, 6, 9.1 s", 0),
+  )
+  tab = start_day("Monday")
+  hold_between(tab, "9:30", "10:00")
+  hold_between(tab, "11:29", until)
+  wait(2s)
+  expect tab.texts(css(".story p")) == ["The thread died at 11:28, after 6 replies. {ending}"]
+  expect tab.texts(css(".goals b")).join(", ") == goals and tab.count(css(".met")) == stars
 }
