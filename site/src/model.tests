@@ -1,6 +1,7 @@
 // A slow, plain version of the rules in README.md, which the game has to agree with on made-up
 // offices. It shares no code with the game, and keeps deadlines where the game counts down.
 import ./office { Office }
+import ./outcome { time_of_death }
 import ./people { Person }
 import ./plan { Errand, Plan, Rug }
 import ./score { Score }
@@ -24,6 +25,7 @@ type Model {
   letters: List<Letter> = [],
   clerks: List<Clerk>,
   has_died: Bool = false,
+  last_mug_mail_at: Int = 0,
 }
 
 fn Model.new(plan: Plan) -> Model {
@@ -82,6 +84,7 @@ fn Model.deliver(edit self) -> Map<Size, Size> {
     if letter.arrived_at is not none or @now - letter.sent_at < 20 { continue }
     letter.arrived_at = @now
     if letter.due is not none { continue }
+    @last_mug_mail_at = @now
     for desk in letter.readers { newest[desk] = id }
   }
 
@@ -148,6 +151,8 @@ fn expect_same_day(plan: Plan, rhythm: [u8]) {
     late: letters.count(letter => letter.due is some(due) and (letter.arrived_at else 0) > due),
     held_ticks: holds[..min(holds.size, model.now)].count(is_held => is_held),
   }
+
+  if model.has_died { expect time_of_death(office) == model.last_mug_mail_at }
 }
 
 test "each day of the week agrees with the model" (day: Day, rhythm: List<u8>) {

@@ -30,6 +30,23 @@ pub fn outcome_of(office: Office) -> Outcome {
   if is_anyone_replying(office) { :still_replying } else { :undelivered }
 }
 
+// Returns the tick on which the thread died. The day may have gone on, for urgent mail.
+pub fn time_of_death(office: Office) -> Int {
+  proved require office.ending == :died
+
+  // No mug mail was sent or delivered after that, and some was delivered just then.
+  claim every id, message in office.post.sent {
+    not message.is_in_thread()
+      or (message.sent_at <= result and office.post.delivered_at[id] <= result)
+  }
+
+  claim any id, message in office.post.sent {
+    message.is_in_thread() and office.post.delivered_at[id] == result
+  }
+
+  office.post.now
+}
+
 fn is_anyone_replying(office: Office) -> Bool {
   post = office.post
   office.workers.any(worker => worker.draft is not none)

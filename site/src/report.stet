@@ -5,7 +5,7 @@ import ./game
 import ./goals { Goals }
 import ./deliveries { Deliveries }
 import ./office { Office, left_alone }
-import ./outcome { outcome_of }
+import ./outcome { outcome_of, time_of_death }
 import ./score { Score }
 import ./thread { Thread }
 import ./week { Day }
@@ -77,10 +77,9 @@ view Verdict(day: Day, office: Office) {
 fn summary(day: Day, office: Office, score: Score) -> Text {
   replies = score.replies.with_noun("reply", "replies")
   late = score.late.with_noun("urgent message was", "urgent messages were")
-  died = "The thread died at {time_of_day(office.post.now)}, after {replies}."
   (story, advice) = match outcome_of(office) {
-    :won => return "{died} {day.epilogue()}"
-    :late => return "{died} But {late} late."
+    :won => return "{obituary(office, replies)} {day.epilogue()}"
+    :late => return "{obituary(office, replies)} But {late} late."
     :still_replying => (
       "The thread outlasted the day, with {replies}.",
       "Hold while people type, and keep holding until the red bundles turn blue.",
@@ -92,4 +91,10 @@ fn summary(day: Day, office: Office, score: Score) -> Text {
   }
 
   if score.late > 0 { "{story} {late} late, too." } else { "{story} {advice}" }
+}
+
+fn obituary(office: Office, replies: Str) -> Text {
+  proved require office.ending == :died
+
+  "The thread died at {time_of_day(time_of_death(office))}, after {replies}."
 }

@@ -1,5 +1,6 @@
 import test_tabs { css, wait }
 import ./helpers { figures, hold_between, hold_space, start_day, wait_until, win_monday }
+import ./players { Hold, play_holds }
 
 with test_tabs
 
@@ -115,4 +116,22 @@ test "holding only urgent mail counts as pausing, but doesn't keep the thread al
   wait(2s)
   expect tab.texts(css(".story p")) == ["The thread died at 11:28, after 6 replies. {ending}"]
   expect tab.texts(css(".goals b")).join(", ") == goals and tab.count(css(".met")) == stars
+}
+
+// The first hold breaks the storm. The second may catch the latecomers' replies, the lease or both.
+test "whenever the report gives a time of death, that's when mug mail last arrived" (
+  delay: u8,
+  length: u8,
+) {
+  from = 260 + Int(delay) % 64
+  office = play_holds(:monday, [Hold { from: 60, to: 120 }, Hold { from, to: from + length }])
+  var last_arrival = 0
+  for id, message in office.post.sent {
+    if message.is_in_thread() {
+      last_arrival = max(last_arrival, office.post.delivered_at[id])
+    }
+  }
+
+  words = summary(:monday, office, Score(office))
+  expect words.starts_with("The thread died at {time_of_day(last_arrival)},")
 }
