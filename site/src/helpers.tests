@@ -42,7 +42,7 @@ pub fn hold_between(tab: BrowserTab, from: Str, to: Str) {
 }
 
 // Bundles Monday's first four replies, and then the two from the latecomers. That's 4.5 s of
-// pauses, and the thread dies on tick 311.
+// pauses, and the day ends on tick 311.
 pub fn win_monday(tab: BrowserTab) {
   wait(2450ms)
   hold_space(tab, 3s)

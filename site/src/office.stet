@@ -5,7 +5,8 @@ import ./plan { Plan }
 import ./post { Post }
 import ./worker { Worker, has_read, has_worked }
 
-// The thread has `died` once there's nothing to deliver and nobody has a reply to finish.
+// A day ends as `died` once there's nothing to deliver and nobody has a reply to finish. The thread
+// itself may have died earlier, if the last to arrive was urgent mail: see `time_of_death`.
 pub type Ending = died | outlasted_the_day
 
 // `holds` says of each tick so far whether the mail was paused.
@@ -50,8 +51,8 @@ pub type Office {
   claim if @ending == :died {
     every worker in @workers { worker.draft is none }
   }
-  // The thread dies as soon as it can, and outlasts the day only if at 17:00 someone was writing,
-  // or some mail was in the air or being held.
+  // The day ends as soon as it can, and is outlasted only if at 17:00 someone was writing, or some
+  // mail was in the air or being held.
   claim if @ending is none {
     not @post.is_idle() or any worker in @workers { worker.draft is not none }
   }

@@ -44,7 +44,7 @@ pub fn time_of_death(office: Office) -> Int {
     message.is_in_thread() and office.post.delivered_at[id] == result
   }
 
-  office.post.now
+  office.post.delivered_at[office.post.last_word()]
 }
 
 fn is_anyone_replying(office: Office) -> Bool {

@@ -76,6 +76,11 @@ pub fn Post.is_idle(self) -> Bool { @delivered_at.size == @sent.size }
 // Whether a message has had time to cross the office. If it's undelivered, it's being held.
 pub fn Post.has_landed(self, id: Size) -> Bool { @sent[id].sent_at + flight_ticks <= @now }
 
+// Returns the newest message of the thread.
+pub fn Post.last_word(self) -> Size {
+  @sent.find_last_where(message => message.is_in_thread()) else panic("there's always an opener")
+}
+
 pub spec fn Post.is_holding_nothing(self) -> Bool {
   every id in @delivered_at.size..@sent.size { @now < @sent[id].sent_at + flight_ticks }
 }

@@ -8,7 +8,7 @@ import ./tree_picture { TreePicture }
 
 pub view Thread(office: Office) {
   live nodes = family.tree_of(office.post)
-  var selected: Size = last_word(office)
+  var selected: Size = office.post.last_word()
 
   // A face can only be picked with a pointer, so every tree offers its outline for the keys.
   var is_outline = false
@@ -44,10 +44,6 @@ view Drawing(office: Office, nodes: [Node], selected: Size, on.select: Size) {
       "Each line joins a reply to the one message that set it off. Blue bands are pauses. Pick a face to read it."
     </p>
   </div>
-}
-
-fn last_word(office: Office) -> Size {
-  office.post.sent.find_last_where(message => message.is_in_thread()) else 0
 }
 
 // Reads like an email: the message itself, and then what it quotes, back to the opener.
