@@ -135,3 +135,25 @@ test "whenever the report gives a time of death, that's when mug mail last arriv
   words = summary(:monday, office, Score(office))
   expect words.starts_with("The thread died at {time_of_day(last_arrival)},")
 }
+
+test "holding Maud's message until the dots have faded makes urgent mail late" {
+  (day, death) = each(("Monday", "11:28, after 2"), ("Tuesday", "13:30, after 4"))
+  tab = start_day(day)
+  hold_between(tab, "9:00", "9:40")
+  tab.set_frame_rate(5)
+  wait(30s)
+  expect tab.texts(css(".story > *")) == [
+    "Quiet, but at a price.",
+    "The thread died at {death} replies. But 1 urgent message was late.",
+  ]
+  expect tab.count(css(".met")) == 0
+}
+
+test "holding Maud's message for less leaves nothing late, and the storm still comes" {
+  tab = start_day("Monday")
+  hold_between(tab, "9:00", "9:20")
+  tab.set_frame_rate(5)
+  wait(48s)
+  expect tab.has_text(css(".story p"), "The thread outlasted the day, with 104 replies. Hold while")
+  expect tab.count(css(".met")) == 0
+}
