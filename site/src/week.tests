@@ -1,5 +1,6 @@
 import ./clock { closing_time }
 import ./players { Hold, play_carefully, play_holds }
+import ./post { flight_ticks }
 import ./score { Score }
 
 test "left alone, the storm rages until closing, and no work is late" {
@@ -10,6 +11,15 @@ test "left alone, the storm rages until closing, and no work is late" {
 test "holding all day loses" {
   day = each(Day.all)
   expect Score(play_holds(day, [Hold { from: 40, to: closing_time }])).stars(day) == 0
+}
+
+// Nothing arrives before her message, so where such a hold begins changes only the time paused.
+test "no single hold that begins before Maud's message lands wins any day" {
+  set_time_limit(120s)
+  day = each(Day.all)
+  for to in flight_ticks..=closing_time {
+    expect not Score(play_holds(day, [Hold { from: to % flight_ticks, to }])).is_won()
+  }
 }
 
 test "a careful human hand can earn every star" {
