@@ -25,7 +25,7 @@ test "the preview runs by itself, and a day still starts from nothing" {
 test "nobody reacts to the opener until the space bar lets it through" {
   tab = start_day("Monday")
   hold_space(tab, 3s)
-  expect figures(tab) == ["0", "3.0 s", "0"] and tab.texts(css("time")) == ["9:30"]
+  expect figures(tab) == ["0", "3.0 s", "1"] and tab.texts(css("time")) == ["9:30"]
   expect tab.count(css(".tom .mark")) == 0 and tab.count(css(".typing")) == 0
   wait(100ms)
   expect tab.count(css(".tom .mark")) == 1
@@ -116,8 +116,9 @@ test "between letting go and the next tick, the advice doesn't call the office q
 
 test "urgent mail counts down, and is late if it's held too long" {
   tab = start_day("Monday")
+  wait(1s)
   tab.key_down("space")
-  wait(5s)
+  wait(4s)
   expect tab.texts(css(".floor .urgent")) == ["2.0 s"]
   wait(1950ms)
   expect tab.texts(css(".floor .urgent")) == ["0.0 s"] and figures(tab)[2] == "0"

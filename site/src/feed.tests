@@ -16,9 +16,11 @@ test "the feed has the newest reply first, and marks those that are held" {
 
 test "urgent mail is listed until it's delivered" {
   tab = start_day("Monday")
+  expect tab.texts(css(".errand b")) == ["Your taxi is outside"]
+  wait(1s)
   expect tab.is_visible("No urgent mail is waiting.")
   tab.key_down("space")
-  wait(4s)
+  wait(3s)
   expect tab.texts(css(".errand b")) == ["Approve payroll"]
   expect tab.texts(css(".errand small")) == ["Priya to Tom"]
   expect tab.texts(css(".errand strong")) == ["3.0 s"]
@@ -29,7 +31,7 @@ test "urgent mail is listed until it's delivered" {
   expect tab.is_visible("No urgent mail is waiting.")
 }
 
-// By 14:30, six have been sent, and the last of them can still be on time.
+// By 14:30, seven have been sent, and the last of them can still be on time.
 test "a long hold leaves the newest urgent mail readable" {
   set_time_limit(120s)
   tab = start_day("Monday")

@@ -17,7 +17,7 @@ test "urgent mail that's held for Kofi doesn't hide his third dot" {
   expect dots.size == 3 and not tag.overlaps(dots[2])
 }
 
-// By 16:50, the day's urgent mail has all landed, and the first wave has piled up.
+// By 16:50, the urgent mail from after 9:00 has all landed, and the first wave has piled up.
 test "nothing that stays put in the office covers anyone's dots" {
   set_time_limit(120s)
   day = each(Day.all)
@@ -26,7 +26,7 @@ test "nothing that stays put in the office covers anyone's dots" {
   wait(2.5s)
   tab.key_down("space")
   wait(44.5s)
-  expect tab.count(css(".floor .urgent")) == day.plan().errands.size
+  expect tab.count(css(".floor .urgent")) == day.plan().errands.count(errand => errand.sent_at > 0)
   dots = tab.bounding_boxes(css(".floor .slot"))
   for thing in tab.bounding_boxes(css(".floor :is(.urgent, .pile, .label)")) {
     expect not dots.any(dot => dot.overlaps(thing))

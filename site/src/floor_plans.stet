@@ -1,5 +1,6 @@
 // The floor plan of each day. The moods and deadlines are tuned together, and week.tests checks
-// that each day still rages if it's left alone, and can still be won by a human hand.
+// that each day still rages if it's left alone, and can still be won by a human hand, though not
+// by just holding Maud's message.
 import ./clock { at }
 import ./plan { Errand, Plan, Rug }
 import ./worker { Seat }
@@ -21,6 +22,7 @@ pub const monday = Plan {
     Rug { address: "design", left: 1, top: 0, right: 3, bottom: 1 },
   ],
   errands: [
+    Errand(0, 60, :kofi, :ines, "Your taxi is outside"),
     Errand(40, 100, :priya, :tom, "Approve payroll"),
     Errand(170, 100, :gary, :kofi, "Client is in the lobby"),
     Errand(280, 100, :bea, :priya, "Sign the lease"),
@@ -54,6 +56,7 @@ pub const tuesday = Plan {
     Rug { address: "book-club", left: 1, top: 1, right: 3, bottom: 2 },
   ],
   errands: [
+    Errand(0, 60, :bea, :priya, "Dial in, we've started"),
     Errand(40, 90, :ravi, :tom, "Your car is being towed"),
     Errand(130, 90, :priya, :ravi, "Renew the domain"),
     Errand(230, 100, :gary, :kofi, "Slides for the board"),

@@ -46,6 +46,7 @@ pub fn start() {
   @tick_fraction = 0.0
   @button = Button()
   @phase = :playing
+  play_cues()
 
   // On a small screen, the player may have scrolled down to read.
   Window.scroll_to("top")
@@ -84,11 +85,15 @@ fn tick() {
     preview_tick()
   } else if @phase == :playing {
     play_tick(edit @office, edit @button)
-    for cue in cues.cues_of(@office) { sound.play(cue) }
+    play_cues()
     if @office.ending is none { return }
     saved.keep_best(@day, @current_score.stars(@day))
     @phase = :closing
   }
+}
+
+fn play_cues() {
+  for cue in cues.cues_of(@office) { sound.play(cue) }
 }
 
 fn preview_tick() {

@@ -1,5 +1,6 @@
 // Players for the tests. Each plays a day to its end, and returns the office as it's left.
 import ./office { Office }
+import ./plan { Plan }
 import ./post { flight_ticks }
 import ./score
 import ./week { Day }
@@ -7,8 +8,10 @@ import ./week { Day }
 pub data Hold { from: Int, to: Int }
 
 // Pauses the mail on the ticks after each `from`, up to and including its `to`.
-pub fn play_holds(day: Day, holds: [Hold]) -> Office {
-  var office = Office(day.plan())
+pub fn play_holds(day: Day, holds: [Hold]) -> Office { play_plan(day.plan(), holds) }
+
+pub fn play_plan(plan: Plan, holds: [Hold]) -> Office {
+  var office = Office(plan)
   while office.ending is none {
     office.tick(holds.any(hold => hold.from <= office.post.now < hold.to))
   }
@@ -17,14 +20,16 @@ pub fn play_holds(day: Day, holds: [Hold]) -> Office {
 }
 
 // Holds and lets go by turns, for as many ticks as each number says, and then leaves the button.
-pub fn play_rhythm(day: Day, rhythm: [u8]) -> Office {
-  var holds = List<Hold>(), now = 0
+pub fn play_rhythm(day: Day, rhythm: [u8]) -> Office { play_holds(day, holds_of(rhythm)) }
+
+pub fn holds_of(rhythm: [u8], from: Int = 0) -> List<Hold> {
+  var holds = List<Hold>(), now = from
   for index, length in rhythm {
     if index % 2 == 1 { holds.push(Hold { from: now, to: now + length }) }
     now += length
   }
 
-  play_holds(day, holds)
+  holds
 }
 
 // Plays as the page advises, with a human's margins: it lets go half a second before a deadline,

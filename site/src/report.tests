@@ -75,11 +75,11 @@ test "pressing the space bar as the day ends doesn't skip the report" {
   hold_space(tab, 51s)
   tab.press("space")
   expect tab.is_visible(
-    "After 0 replies, nobody was writing at 17:00, but mail was still waiting. 8 urgent messages were late, too."
+    "After 0 replies, nobody was writing at 17:00, but mail was still waiting. 9 urgent messages were late, too."
   )
 }
 
-// The three are due on ticks 140, 270 and 380, and arrive on 151, 190 and 311.
+// The four are due on ticks 60, 140, 270 and 380, and arrive on 20, 151, 190 and 311.
 test "the table of urgent mail says how early or late each one was" {
   tab = start_day("Monday")
   wait(2450ms)
@@ -88,7 +88,8 @@ test "the table of urgent mail says how early or late each one was" {
   hold_space(tab, 1.5s)
   wait(2s)
   tab.click("Urgent mail")
-  expect tab.texts(css("td .badge")) == ["0.6 s late", "4.0 s to spare", "3.5 s to spare"]
+  expect tab.texts(css("td .badge"))
+    == ["2.0 s to spare", "0.6 s late", "4.0 s to spare", "3.5 s to spare"]
   expect tab.is_visible("Sign the lease") and tab.is_visible("12:10")
   expect tab.is_visible("Bea to Priya")
 }
@@ -103,6 +104,9 @@ test "the thread dies with its last mug mail, and the day goes on until the leas
   wait(1s)
   expect tab.is_visible("The thread died at 11:28, after 6 replies. The mug was in the microwave.")
   expect tab.texts(css(".met b")) == ["0 late", "6", "3.0 s"]
+  tab.click("Urgent mail")
+  expect tab.texts(css("td"))[..4]
+    == ["Your taxi is outside", "Kofi to Inés", "9:30", "2.0 s to spare"]
 }
 
 test "holding only urgent mail counts as pausing, but doesn't keep the thread alive" {

@@ -101,17 +101,20 @@ pub fn line_of(office: Office, id: Size) -> Line {
   seat = office.plan.seats[message.author]
   bundle_size = office.post.bundle_size(message.author, parent)
 
+  // Urgent mail that goes out with the opener doesn't move the script on.
+  place = id - office.plan.errands.count(errand => errand.sent_at == 0)
+
   // Counting from the size of the office gives each day different words.
-  turn = id + office.workers.size
+  turn = place + office.workers.size
   match seat.person {
     :robot => from_the_robot
     :boss => pick(from_the_boss, turn)
     :maud => pick(from_maud, turn)
     _ if office.post.delivered_at[parent] < seat.back_at => pick(from_latecomers, turn)
-    _ if bundle_size >= 3 and id % 2 == 0 => about_a_bundle(bundle_size)
-    _ if id < 8 => pick(helpful, turn)
-    _ if id < 20 => pick(irritated, turn)
-    _ if id < 46 => pick(furious, turn)
+    _ if bundle_size >= 3 and place % 2 == 0 => about_a_bundle(bundle_size)
+    _ if place < 8 => pick(helpful, turn)
+    _ if place < 20 => pick(irritated, turn)
+    _ if place < 46 => pick(furious, turn)
     else => pick(unhinged + furious, turn)
   }
 }

@@ -19,7 +19,7 @@ test "what people say about themselves is true" (day: Day, rhythm: List<u8>) {
 
 test "a long thread goes from helpful to unhinged" {
   office = play_holds(:monday, [])
-  expect line_of(office, 0) == opening and helpful.has(line_of(office, 2))
+  expect line_of(office, 0) == opening and helpful.has(line_of(office, 3))
   said = family.tree_of(office.post).map(node => line_of(office, node.id))
   expect said[..20].all(line => not unhinged.has(line)) and said.any(line => unhinged.has(line))
 }

@@ -28,7 +28,7 @@ test "a reply to a bundle hangs from the last message in it" {
   tab.key_up("space")
   tab.set_frame_rate(5)
   wait(50s)
-  tab.click(css(".node-6 > g"))
+  tab.click(css(".node-7 > g"))
   expect tab.texts(css("aside b")) == ["Tom", "Priya", "Maud"]
   expect tab.has_text(css(".facts"), "One answer to a bundle of 3.")
 
@@ -86,7 +86,7 @@ test "wherever a pointer can pick a face, the keys can pick the same message" {
     tab.click(title)
     if tab.count(css(".node")) == 0 { continue }
     trees_seen += 1
-    tab.click(css(".node-2 > g"))
+    tab.click(css(".node-3 > g"))
     picked = tab.texts(css("aside"))
     tab.click(css(".node-0 > g"))
 
@@ -121,7 +121,7 @@ fn place_of(tab: BrowserTab, id: Int) -> (F64, F64) {
 test "faces and pauses are drawn at their times, and a line ends at its reply" {
   tab = start_day("Monday")
   win_monday(tab)
-  (maud, gary) = (place_of(tab, 0), place_of(tab, 2))
+  (maud, gary) = (place_of(tab, 0), place_of(tab, 3))
   expect maud.0 == 40.0 and gary.0.round() == 173.0 and gary.1 != maud.1
   expect tab.count(css(".link[d^='M{maud.0} {maud.1}V'][d$=' {gary.1}H{gary.0}']")) == 1
   expect tab.count(css(".thread .pause[x^='187.9'][width^='177.4']")) == 1
@@ -131,7 +131,7 @@ test "a real pointer picks a face, through the frame that pans and zooms" {
   set_time_limit(120s)
   tab = start_day("Monday")
   win_monday(tab)
-  tab.point_at(css(".node-2 > g"), 15.0, 15.0)
+  tab.point_at(css(".node-3 > g"), 15.0, 15.0)
   tab.pointer_down()
   tab.pointer_up()
   expect tab.texts(css("aside b")) == ["Gary", "Maud"]

@@ -6,7 +6,7 @@ with test_tabs
 // The day has 960 ticks, so 48 of them are 5% of the strip.
 test "the strip shows a pause, the replies and the time where they belong" {
   tab = start_day("Monday")
-  expect tab.count(css(".latecomer")) == 2 and tab.count(css(".timeline .errand")) == 8
+  expect tab.count(css(".latecomer")) == 2 and tab.count(css(".timeline .errand")) == 9
 
   // Bea and Dev are back at 11:00, and the door code is sent on tick 400 with 90 ticks allowed.
   expect tab.count(css(".latecomer[x='25%']")) == 2
@@ -20,9 +20,9 @@ test "the strip shows a pause, the replies and the time where they belong" {
   // Two replies came in ticks 41 to 50, one in 51 to 60, and one in 71 to 80.
   expect tab.count(css(`.timeline .replies[height="12"]`)) == 1
   expect tab.count(css(`.timeline .replies[height="6"]`)) == 2
-  expect tab.count(css(".timeline .done")) == 0
+  expect tab.count(css(".timeline .done")) == 1
   wait(100ms)
-  expect tab.count(css(".timeline .done")) == 1 and tab.count(css(".timeline .late")) == 0
+  expect tab.count(css(".timeline .done")) == 2 and tab.count(css(".timeline .late")) == 0
   wait(8s)
   expect tab.count(css(".latecomer")) == 0
 }

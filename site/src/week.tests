@@ -1,7 +1,10 @@
-import ./clock { closing_time }
-import ./players { Hold, play_carefully, play_holds }
+import ./clock { at, closing_time }
+import ./family
+import ./office { Office }
+import ./players { Hold, holds_of, play_carefully, play_holds, play_plan }
 import ./post { flight_ticks }
 import ./score { Score }
+import ./script
 
 test "left alone, the storm rages until closing, and no work is late" {
   result = Score(play_holds(each(Day.all), []))
@@ -20,6 +23,24 @@ test "no single hold that begins before Maud's message lands wins any day" {
   for to in flight_ticks..=closing_time {
     expect not Score(play_holds(day, [Hold { from: to % flight_ticks, to }])).is_won()
   }
+}
+
+fn thread_of(office: Office) -> List<(Size, Int, Text)> {
+  family.tree_of(office.post).map(node => {
+    message = office.post.sent[node.id]
+    (message.author, message.sent_at, script.line_of(office, node.id).text)
+  })
+}
+
+test "the urgent mail at 9:00 changes nothing for a player who lets Maud's message land" (
+  rhythm: List<u8>,
+) {
+  plan = each(Day.monday, Day.tuesday).plan()
+  expect plan.errands[0].sent_at == 0 and plan.errands[0].due() == at(9, minute: 30)
+  holds = holds_of(rhythm, from: flight_ticks)
+  office = play_plan(plan, holds)
+  without = play_plan(Plan { ..plan, errands: plan.errands[1..] }, holds)
+  expect Score(office) == Score(without) and thread_of(office) == thread_of(without)
 }
 
 test "a careful human hand can earn every star" {
