@@ -3,8 +3,11 @@ import ./clock { in_seconds, time_of_day }
 import ./coach
 import ./floor { Floor }
 import ./game
+import ./office { left_alone }
 import ./outcome { outcome_of }
+import ./score { Score }
 import ./timeline { Timeline }
+import ./week { Day }
 
 pub view Stage() {
   <section class="stage sheet" class.paused={game.is_holding} aria-label="The office">
@@ -29,9 +32,7 @@ view Figures() {
   <div class="figures">
     <p class="clock">"{game.day.title} " <time>{time_of_day(game.office.post.now)}</time></p>
     if game.phase == :briefing {
-      <p class="preview">
-        "Preview: " <b>{score.replies.with_noun("reply", "replies")}</b> " if nobody steps in"
-      </p>
+      <Forecast day={game.day}/>
     } else {
       <dl>
         <div class="replies"><dt>"Replies"</dt><dd>{score.replies}</dd></div>
@@ -40,6 +41,14 @@ view Figures() {
       </dl>
     }
   </div>
+}
+
+view Forecast(day: Day) {
+  live replies = Score(left_alone(day.plan())).replies
+
+  <p class="preview">
+    "Preview: " <b>{@replies.with_noun("reply", "replies")}</b> " if nobody steps in"
+  </p>
 }
 
 view Stamp() {
