@@ -1,5 +1,5 @@
 import test_tabs { css, wait }
-import ./helpers { start_day }
+import ./helpers { start_day, wait_until }
 import ./week { Day }
 
 with test_tabs
@@ -30,5 +30,18 @@ test "nothing that stays put in the office covers anyone's dots" {
   dots = tab.bounding_boxes(css(".floor .slot"))
   for thing in tab.bounding_boxes(css(".floor :is(.urgent, .pile, .label)")) {
     expect not dots.any(dot => dot.overlaps(thing))
+  }
+}
+
+test "urgent mail that's held for Tom leaves his name, his dots and his red pile clear" {
+  set_time_limit(120s)
+  tab = start_day("Monday")
+  wait_until(tab, "9:29")
+  tab.key_down("space")
+  wait_until(tab, "9:48")
+  expect tab.texts(css(".tray-tom .provoking")) == ["3"] and tab.count(css(".tom .slot")) == 2
+  letter = tab.bounding_box(css(".floor .urgent"))
+  for part in tab.bounding_boxes(css(".tom .name, .tom .slot, .tray-tom .pile")) {
+    expect not letter.overlaps(part)
   }
 }
