@@ -45,3 +45,23 @@ test "urgent mail that's held for Tom leaves his name, his dots and his red pile
     expect not letter.overlaps(part)
   }
 }
+
+// A hold from 9:00 catches every letter, and one from 9:25 the tallest piles. A phone's names are
+// larger.
+test "no held urgent letter covers any name, dot or pile, or leaves the floor" {
+  set_time_limit(120s)
+  tab = start_day(each(Day.all).title)
+  tab.set_frame_rate(5)
+  wait(each(0s, 2.5s))
+  tab.key_down("space")
+  wait(44.5s)
+  for width in [375, 1280] {
+    tab.resize(width, 800)
+    floor = tab.bounding_box(css(".floor"))
+    parts = tab.bounding_boxes(css(".floor :is(.name, .slot, .pile)"))
+    for letter in tab.bounding_boxes(css(".floor .urgent")) {
+      expect not parts.any(part => part.overlaps(letter))
+      expect floor.x <= letter.x and letter.x + letter.width <= floor.x + floor.width
+    }
+  }
+}
