@@ -41,7 +41,7 @@ view HowToPlay() {
       </p>
     </li>
     <li>
-      <svg viewBox="-42 -12 84 84" aria-hidden="true">
+      <svg viewBox="-34 -40 68 68" aria-hidden="true">
         <UrgentLetter
           urgent={Urgent {
             id: 0,

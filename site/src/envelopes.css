@@ -14,15 +14,15 @@ text { font-size: 15px; font-weight: 700; text-anchor: middle }
 .urgent.delivered { --tone: var(--good) }
 .urgent.pressing, .urgent.late { --tone: var(--anger) }
 .urgent .envelope { fill: var(--urgent) }
-.urgent text { fill: #fff }
-.dial { fill: #fff6d8; stroke: var(--urgent); stroke-width: 8 }
-.time-left { fill: none; stroke: var(--tone); stroke-width: 4 }
+.urgent text { fill: #fff; font-size: 14px }
+.dial { fill: #fff6d8; stroke: var(--urgent); stroke-width: 6 }
+.time-left { fill: none; stroke: var(--tone); stroke-width: 3.5 }
 .tag { fill: var(--tone) }
 
 @media (prefers-reduced-motion: no-preference) {
   .ping circle { animation: ripple 0.45s ease-out }
   .ping text { animation: rise 0.7s ease-out forwards }
-  /* It swells upward, away from the dots. */
+  /* It swells upward, away from the name. */
   .pressing { animation: throb 0.2s infinite alternate; transform-box: fill-box; transform-origin: bottom }
   .delivered { animation: fade 1.2s ease-in forwards }
 }

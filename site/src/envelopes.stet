@@ -81,7 +81,7 @@ view Ping(office: Office, desk: Size) {
   </g>
 }
 
-// The ring round it runs out at the deadline. At a desk, it fits between the pile and the dots.
+// The ring round it runs out at the deadline. At a desk, it stands just above the name.
 pub view UrgentLetter(urgent: Urgent) {
   share = max(F64(urgent.spare) / F64(urgent.errand.allowed), 0.0)
 
@@ -91,18 +91,18 @@ pub view UrgentLetter(urgent: Urgent) {
     class.delivered={urgent.is_delivered}
     class.late={urgent.is_late()}
   >
-    <g transform="translate(0 26)">
-      <circle class="dial" r="25"/>
+    <g transform="translate(0 -12)">
+      <circle class="dial" r="17"/>
       <circle
         class="time-left"
-        r="25"
+        r="17"
         pathLength="1"
         stroke-dasharray="{share} 1"
         transform="rotate(-90)"
       />
-      <g transform="scale(1.15)"><Envelope/></g>
-      <rect class="tag" x="-33" y="14" width="66" height="23" rx="11.5"/>
-      <text y="31">
+      <g transform="scale(0.8)"><Envelope/></g>
+      <rect class="tag" x="-29" y="11" width="58" height="20" rx="10"/>
+      <text y="26">
         if urgent.is_late() {
           "LATE"
         } else if urgent.is_delivered {

@@ -8,8 +8,10 @@ const margin = 20.0
 pub data Point { x: F64, y: F64 }
 pub data Area { x: F64, y: F64, width: F64, height: F64 }
 
-// Held mail hovers here, measured from the middle of a desk.
-pub const tray = Point { x: 46.0, y: -14.0 }
+// Held mail hovers at these, measured from the middle of a desk. Urgent mail has the other side to
+// itself, so that it never covers a pile.
+const tray = Point { x: 46.0, y: -14.0 }
+const urgent_tray = Point { x: -51.0, y: 0.0 }
 
 pub fn floor_width(plan: Plan) -> F64 { F64(plan.columns) * cell_width + 2.0 * margin }
 pub fn floor_height(plan: Plan) -> F64 { F64(plan.rows()) * cell_height + 2.0 * margin }
@@ -21,9 +23,10 @@ pub fn desk_at(plan: Plan, desk: Size) -> Point {
   }
 }
 
-pub fn tray_at(plan: Plan, desk: Size) -> Point {
+pub fn tray_at(plan: Plan, desk: Size, is_urgent: Bool = false) -> Point {
   middle = desk_at(plan, desk)
-  Point { x: middle.x + tray.x, y: middle.y + tray.y }
+  offset = if is_urgent { urgent_tray } else { tray }
+  Point { x: middle.x + offset.x, y: middle.y + offset.y }
 }
 
 // Each rug is a little smaller than the one before, so that no two edges coincide.

@@ -12,7 +12,7 @@ pub data Flight { id: Size, desk: Size, place: Point, tilt: F64, scale: F64 }
 pub fn flight_of(office: Office, id: Size, desk: Size, fraction: F64) -> Flight {
   message = office.post.sent[id]
   from = geometry.desk_at(office.plan, message.author)
-  to = geometry.tray_at(office.plan, desk)
+  to = geometry.tray_at(office.plan, desk, is_urgent: not message.is_in_thread())
   progress = min((F64(office.post.now - message.sent_at) + fraction) / F64(flight_ticks), 1.0)
 
   // It's thrown in an arc, which is highest halfway, and higher for a longer throw.
