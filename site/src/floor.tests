@@ -1,4 +1,4 @@
-import test_tabs { css, wait }
+import test_tabs { BrowserTab, css, open_blank_tab, wait }
 import ./helpers { start_day, wait_until }
 import ./week { Day }
 
@@ -63,5 +63,23 @@ test "no held urgent letter covers any name, dot or pile, or leaves the floor" {
       expect not parts.any(part => part.overlaps(letter))
       expect floor.x <= letter.x and letter.x + letter.width <= floor.x + floor.width
     }
+  }
+}
+
+fn open_still_picture() -> BrowserTab {
+  tab = open_blank_tab()
+  tab.set_reduced_motion(true)
+  tab.visit("/")
+  tab
+}
+
+test "no letter hides Gary in Monday's still picture, or Kofi in Friday's" {
+  set_time_limit(120s)
+  (day, person) = each(("Monday", "gary"), ("Friday", "kofi"))
+  tab = open_still_picture()
+  tab.click(day)
+  parts = tab.bounding_boxes(css(".floor .{person} :is(.name, .slot)"))
+  for letter in tab.bounding_boxes(css(".floor :is(.urgent, .flight)")) {
+    expect not parts.any(part => part.overlaps(letter))
   }
 }
