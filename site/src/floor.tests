@@ -83,3 +83,22 @@ test "no letter hides Gary in Monday's still picture, or Kofi in Friday's" {
     expect not parts.any(part => part.overlaps(letter))
   }
 }
+
+// A day that's left partway through a tick moves the picture's mail on a little.
+test "nothing in any day's still picture covers a name or a dot" {
+  set_time_limit(120s)
+  tab = open_still_picture()
+  tab.resize(each(375, 1280), 800)
+  if each(false, true) {
+    tab.click("Start Monday")
+    wait(110ms)
+  }
+
+  for day in Day.all {
+    tab.click(day.title)
+    expect tab.count(css(".floor .flight")) > 0
+    parts = tab.bounding_boxes(css(".floor :is(.name, .slot)"))
+    things = css(".floor :is(.urgent, .flight, .pile, .ping text, .shout, .label, .draft, .away)")
+    for thing in tab.bounding_boxes(things) { expect not parts.any(part => part.overlaps(thing)) }
+  }
+}
