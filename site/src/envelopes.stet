@@ -7,13 +7,16 @@ import ./shouts { Shouts }
 import ./traffic
 
 const envelope_shape = "M-14-9.5h28v19h-28ZM14-9.5L0 2L-14-9.5"
+const envelope_reach = 17.0
 const tallest_pile = 6
 
 // The ticks for which a delivery stays on the screen.
 const ping_ticks = 14
 const receipt_ticks = 24
 
-pub view Mail(office: Office, fraction: F64) {
+// In a still picture nothing moves out of the way, so it leaves out mail in the air that could hide
+// a name or a dot.
+pub view Mail(office: Office, fraction: F64, is_still: Bool) {
   for desk, worker in office.workers key desk {
     place = geometry.tray_at(office.plan, desk)
     <g class="tray tray-{worker.seat.person.name}" transform="translate({place.x} {place.y})">
@@ -24,11 +27,12 @@ pub view Mail(office: Office, fraction: F64) {
       <Ping office={office} desk={desk}/>
     </g>
   }
-  <Flights office={office} fraction={fraction}/>
+  <Flights office={office} fraction={fraction} is_still={is_still}/>
   <Shouts office={office}/>
   for urgent in score.urgent_mail(office) {
     arrival = office.post.delivered_at.get(urgent.id) else office.post.now
     if office.post.now - arrival >= receipt_ticks { continue }
+    if is_still and not office.post.has_landed(urgent.id) { continue }
     place =
       traffic.flight_of(office, urgent.id, office.plan.desk_of(urgent.errand.to), fraction).place
     <g transform="translate({place.x} {place.y})"><UrgentLetter urgent={urgent}/></g>
@@ -36,8 +40,9 @@ pub view Mail(office: Office, fraction: F64) {
 }
 
 // A storm has over a hundred of these on every frame, so each is a single element.
-view Flights(office: Office, fraction: F64) {
+view Flights(office: Office, fraction: F64, is_still: Bool) {
   for flight in traffic.flights(office, fraction) key (flight.id, flight.desk) {
+    if is_still and geometry.is_near_a_name(office.plan, flight.place, envelope_reach) { continue }
     <path
       class="envelope flight"
       d={envelope_shape}

@@ -5,7 +5,7 @@ import ./geometry
 import ./office { Office }
 import ./plan { Rug }
 
-pub view Floor(office: Office, tick_fraction: F64) {
+pub view Floor(office: Office, tick_fraction: F64, is_still: Bool) {
   plan = office.plan
 
   <svg
@@ -22,7 +22,7 @@ pub view Floor(office: Office, tick_fraction: F64) {
         <Desk worker={worker} is_away={worker.is_away(office.post.now)}/>
       </g>
     }
-    <Mail office={office} fraction={tick_fraction}/>
+    <Mail office={office} fraction={tick_fraction} is_still={is_still}/>
   </svg>
 }
 

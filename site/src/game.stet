@@ -24,6 +24,9 @@ pub var office = preview_of(saved.first_day_to_win())
 // How far the screen is between this tick and the next, from 0 to 1.
 pub var tick_fraction = 0.0
 
+// With reduced motion, the preview is a still picture.
+pub var is_still = false
+
 var button = Button()
 
 pub live is_holding = @phase == :playing and @button.is_down()
@@ -67,7 +70,8 @@ task keep_time {
   run while @phase is :briefing | :playing
   restart on @phase
 
-  if @phase == :briefing and Window.matches_media("(prefers-reduced-motion: reduce)") { return }
+  @is_still = @phase == :briefing and Window.matches_media("(prefers-reduced-motion: reduce)")
+  if @is_still { return }
   var last_frame = await Window.next_frame()
   loop {
     now = await Window.next_frame()

@@ -29,6 +29,17 @@ pub fn tray_at(plan: Plan, desk: Size, is_urgent: Bool = false) -> Point {
   Point { x: middle.x + offset.x, y: middle.y + offset.y }
 }
 
+// Whether anything within `reach` of this place could be over someone's name or dots.
+pub fn is_near_a_name(plan: Plan, place: Point, reach: F64) -> Bool {
+  for desk in 0..plan.seats.size {
+    middle = desk_at(plan, desk)
+    (x, y) = (place.x - middle.x, place.y - middle.y)
+    if x.abs() < 56.0 + reach and 20.0 - reach < y < 66.0 + reach { return true }
+  }
+
+  false
+}
+
 // Each rug is a little smaller than the one before, so that no two edges coincide.
 pub fn rug_area(rug: Rug, index: Size) -> Area {
   inset = 5.0 * F64(index) - 4.0

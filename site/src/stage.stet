@@ -13,7 +13,7 @@ pub view Stage() {
   <section class="stage sheet" class.paused={game.is_holding} aria-label="The office">
     <Figures/>
     <div class="picture">
-      <Floor office={game.office} tick_fraction={game.tick_fraction}/>
+      <Floor office={game.office} tick_fraction={game.tick_fraction} is_still={game.is_still}/>
       if game.phase == :closing { <Stamp/> }
     </div>
     <div class="captions">
