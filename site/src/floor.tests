@@ -102,3 +102,10 @@ test "nothing in any day's still picture covers a name or a dot" {
     for thing in tab.bounding_boxes(things) { expect not parts.any(part => part.overlaps(thing)) }
   }
 }
+
+test "Gary's thanks leave the label of sales clear" {
+  set_time_limit(120s)
+  tab = open_still_picture()
+  shout = tab.bounding_box(css(".shout", text: "Thanks!"))
+  expect not shout.overlaps(tab.bounding_box(css(".label", text: "sales@")))
+}
