@@ -1,4 +1,4 @@
-import test_tabs { BrowserTab, css, open_blank_tab, wait }
+import test_tabs { BoundingBox, BrowserTab, css, open_blank_tab, wait }
 import ./helpers { start_day, wait_until }
 import ./week { Day }
 
@@ -108,4 +108,17 @@ test "Gary's thanks leave the label of sales clear" {
   tab = open_still_picture()
   shout = tab.bounding_box(css(".shout", text: "Thanks!"))
   expect not shout.overlaps(tab.bounding_box(css(".label", text: "sales@")))
+}
+
+// Maud's opening shout is moved to each desk in turn, and made as wide as the window.
+test "no shout can cover a label, whoever says it and however long it is" {
+  set_time_limit(120s)
+  tab = start_day(each(Day.all).title)
+  shout = tab.bounding_box(css(".shout"))
+  lift = tab.bounding_box(css(".floor .maud .top")).y - shout.y
+  labels = tab.bounding_boxes(css(".floor .label"))
+  for desk in tab.bounding_boxes(css(".floor .desk .top")) {
+    widest = BoundingBox { x: 0.0, y: desk.y - lift, width: 1280.0, height: shout.height }
+    expect not labels.any(label => label.overlaps(widest))
+  }
 }
