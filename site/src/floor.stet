@@ -39,11 +39,11 @@ view ListRug(rug: Rug, index: Size) {
   />
 }
 
-// Each list's label has a corner of its own.
+// Each list's label has a corner of its own. Those at the top stand above the first row's shouts.
 view ListLabel(rug: Rug, index: Size) {
   area = geometry.rug_area(rug, index)
   x = if index % 2 == 0 { area.x + 78.0 } else { area.x + area.width - 78.0 }
-  y = if index < 2 { area.y } else { area.y + area.height + 6.0 }
+  y = if index < 2 { geometry.row_top(rug.top) - 9.0 } else { area.y + area.height + 6.0 }
 
   <g class="label list-{index}" transform="translate({x} {y})">
     <rect x="-54" y="-11" width="108" height="22" rx="11"/>

@@ -16,6 +16,8 @@ const urgent_tray = Point { x: -51.0, y: 0.0 }
 pub fn floor_width(plan: Plan) -> F64 { F64(plan.columns) * cell_width + 2.0 * margin }
 pub fn floor_height(plan: Plan) -> F64 { F64(plan.rows()) * cell_height + 2.0 * margin }
 
+pub fn row_top(row: Int) -> F64 { margin + F64(row) * cell_height }
+
 pub fn desk_at(plan: Plan, desk: Size) -> Point {
   Point {
     x: margin + (F64(desk % plan.columns) + 0.5) * cell_width,
@@ -45,7 +47,7 @@ pub fn rug_area(rug: Rug, index: Size) -> Area {
   inset = 5.0 * F64(index) - 4.0
   Area {
     x: margin + F64(rug.left) * cell_width + inset,
-    y: margin + F64(rug.top) * cell_height + inset,
+    y: row_top(rug.top) + inset,
     width: F64(rug.right - rug.left + 1) * cell_width - 2.0 * inset,
     height: F64(rug.bottom - rug.top + 1) * cell_height - 2.0 * inset,
   }

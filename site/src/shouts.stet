@@ -17,7 +17,7 @@ pub view Shouts(office: Office) {
     words = script.line_of(office, id).shout
     place = geometry.desk_at(office.plan, message.author)
     half_width = 4 * words.char_count() + 12
-    <g class="shout" transform="translate({place.x} {place.y - 62.0})">
+    <g class="shout" transform="translate({place.x} {place.y - 60.0})">
       <rect x={-half_width} y="-13" width={2 * half_width} height="24" rx="12"/>
       <path d="M-6 10L0 18L6 10Z"/>
       <text y="4">{words}</text>
