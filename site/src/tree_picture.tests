@@ -1,5 +1,5 @@
 import test_tabs { BrowserTab, css, wait }
-import ./helpers { start_day }
+import ./helpers { start_day, win_monday }
 
 with test_tabs
 
@@ -21,4 +21,24 @@ test "on a phone, the hours above Friday's tree can be read" {
   tab.set_frame_rate(5)
   wait(51s)
   expect_readable_hours(tab)
+}
+
+// The player's day ends at 11:35, and the one without them at 17:00.
+test "at any width, a short tree and a long one open with readable hours, each above its line" {
+  set_time_limit(120s)
+  tab = start_day("Monday")
+  win_monday(tab)
+  for width in [320, 375, 480, 639, 640, 667, 895, 896, 1280] {
+    tab.resize(width, 660)
+    for title in ["Without you", "Family tree"] {
+      tab.click(title)
+      expect_readable_hours(tab)
+      lines = tab.bounding_boxes(css(".thread .hour"))
+      boxes = tab.bounding_boxes(css(".thread .time"))
+      for index, words in tab.texts(css(".thread .time")) {
+        hour = words.replace(":00", "").to_int() else panic("not an hour")
+        expect (boxes[index].x + boxes[index].width / 2.0 - lines[hour - 9].x).abs() < 1.0
+      }
+    }
+  }
 }
