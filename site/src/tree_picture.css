@@ -3,7 +3,13 @@ text { font-size: 11px; text-anchor: middle }
 
 .pause { fill: var(--pause); opacity: 0.13 }
 .hour { stroke: var(--edge); stroke-dasharray: 3 4 }
-.time { fill: var(--muted-foreground) }
+
+.hours { position: relative; height: 1.4rem; container-type: inline-size; user-select: none }
+.time { position: absolute; color: var(--muted-foreground); font-size: 14px; translate: -50% }
+
+@container (width < 28rem) {
+  .long .time:nth-child(even) { display: none }
+}
 
 .link { fill: none; stroke: #e0968c }
 .lineage { fill: none; stroke: var(--ink) }

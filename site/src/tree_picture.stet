@@ -7,7 +7,7 @@ import ./history
 import ./office { Office }
 
 const margin = 40.0
-const top = 30.0
+const top = 6.0
 
 // The zoom buttons sit in this.
 const bottom = 56.0
@@ -46,6 +46,7 @@ pub view TreePicture(office: Office, nodes: [Node], selected: Size, width: F64, 
 
   live lineage = family.ancestry(office.post, selected)
 
+  <Hours last_tick={office.post.now} scale={@scale} width={width}/>
   <svg
     viewBox="0 0 {width} {@scale.height}"
     role="img"
@@ -83,20 +84,23 @@ pub view TreePicture(office: Office, nodes: [Node], selected: Size, width: F64, 
   </svg>
 }
 
+// These have a strip of their own, so that they don't shrink with the drawing. Where a long day's
+// would crowd each other, the style sheet leaves out every other one.
+view Hours(last_tick: Int, scale: Scale, width: F64) {
+  <div class="hours" class.long={last_tick > 4 * ticks_per_hour} aria-hidden="true">
+    for tick in 0..=last_tick by ticks_per_hour {
+      <span class="time" style.left="{100.0 * scale.x(tick) / width}%">{time_of_day(tick)}</span>
+    }
+  </div>
+}
+
 view Backdrop(office: Office, scale: Scale) {
   for pause in history.pauses(office.holds) {
     width = scale.x(pause.to) - scale.x(pause.from)
-    <rect
-      class="pause"
-      x={scale.x(pause.from)}
-      y={top - 6.0}
-      width={width}
-      height={scale.height - top}
-    />
+    <rect class="pause" x={scale.x(pause.from)} width={width} height={scale.height - 6.0}/>
   }
   for tick in 0..=office.post.now by ticks_per_hour {
-    <path class="hour" d="M{scale.x(tick)} {top - 6.0}V{scale.height - 6.0}"/>
-    <text class="time" x={scale.x(tick)} y="16">{time_of_day(tick)}</text>
+    <path class="hour" d="M{scale.x(tick)} 0V{scale.height - 6.0}"/>
   }
 }
 
