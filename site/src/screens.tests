@@ -1,0 +1,44 @@
+// Nobody can scroll while they hold, so all that a player needs has to show at once.
+import test_tabs { BoundingBox, BrowserTab, css, wait }
+import ./helpers { start_day, wait_until }
+
+with test_tabs
+
+fn is_inside(inner: BoundingBox, outer: BoundingBox) -> Bool {
+  outer.x <= inner.x
+    and inner.x + inner.width <= outer.x + outer.width
+    and outer.y <= inner.y
+    and inner.y + inner.height <= outer.y + outer.height
+}
+
+fn expect_game_fits(tab: BrowserTab, width: Int, height: Int) {
+  tab.resize(width, height)
+  screen = BoundingBox { x: 0.0, y: 0.0, width: F64(width), height: F64(height) }
+  parts = tab.bounding_boxes(css(".floor, .coach, .queue, .hold"))
+  for index, part in parts {
+    expect is_inside(part, screen) and not parts[..index].any(other => other.overlaps(part))
+  }
+
+  // The floor mustn't fit just by shrinking to nothing.
+  floor = parts[0]
+  expect tab.bounding_boxes(css(".floor :is(.desk, .label text)")).all(box => is_inside(box, floor))
+  expect tab.bounding_box(css(".floor .maud .name")).height >= 6.5
+  expect is_inside(tab.bounding_box(css(".hold span")), tab.bounding_box(css(".hold")))
+
+  cards = tab.bounding_boxes(css(".queue > *"))
+  for words in tab.bounding_boxes(css(".queue :is(.none, b, small, strong)")) {
+    expect words.height >= 12.0 and cards.any(card => is_inside(words, card))
+  }
+}
+
+test "the smallest phones show all of Friday's desks, the button and two urgent messages" {
+  set_time_limit(120s)
+  (width, height) = each((320, 568), (667, 320))
+  tab = start_day("Friday")
+  tab.resize(width, height)
+  wait_until(tab, "9:29")
+  tab.key_down("space")
+  wait_until(tab, "10:05")
+  expect tab.count(css(".floor .desk")) == 24 and tab.count(css(".queue .errand")) == 2
+  expect_game_fits(tab, width, height)
+}
