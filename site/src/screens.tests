@@ -1,6 +1,7 @@
 // Nobody can scroll while they hold, so all that a player needs has to show at once.
 import test_tabs { BoundingBox, BrowserTab, css, wait }
 import ./helpers { start_day, wait_until }
+import ./week { Day }
 
 with test_tabs
 
@@ -41,4 +42,41 @@ test "the smallest phones show all of Friday's desks, the button and two urgent 
   wait_until(tab, "10:05")
   expect tab.count(css(".floor .desk")) == 24 and tab.count(css(".queue .errand")) == 2
   expect_game_fits(tab, width, height)
+}
+
+// Each urgent message is listed with the one before it, as the figures and the advice change.
+test "each day fits the smallest phones all day, whatever urgent mail is listed" {
+  set_time_limit(120s)
+  day = each(Day.all)
+  tab = start_day(day.title)
+  tab.set_frame_rate(5)
+  tab.key_down("space")
+  var now = 0
+  for errand in day.plan().errands {
+    wait(50ms * (errand.sent_at + 8 - now))
+    now = errand.sent_at + 8
+    expect tab.texts(css(".errand b")).last() == errand.subject
+    expect_game_fits(tab, 320, 568)
+    expect_game_fits(tab, 667, 320)
+  }
+}
+
+// Late in a stormy day the figures are at their widest. The sizes are on both sides of each place
+// where the layout changes.
+test "the game fits every larger screen too" {
+  set_time_limit(120s)
+  tab = start_day(each("Monday", "Wednesday", "Friday"))
+  tab.set_frame_rate(5)
+  wait(27s)
+  tab.key_down("space")
+  wait(11s)
+  for width in [320, 375, 430, 560] {
+    for height in [568, 655, 656, 900] { expect_game_fits(tab, width, height) }
+  }
+
+  for width in [667, 672, 799, 800, 896, 1280] {
+    for height in [320, 383, 384, 480, 660] { expect_game_fits(tab, width, height) }
+  }
+
+  expect_game_fits(tab, 768, 1024)
 }
