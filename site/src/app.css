@@ -4,7 +4,22 @@
 .game { display: grid; grid-template: minmax(0, 1fr) / minmax(0, 1fr) min(21.5rem, 36vw); gap: 1rem; height: max(100dvh - 5.5rem, 17rem) }
 aside { display: flex; flex-direction: column; gap: 0.7rem; min-height: 0 }
 
+/* Nobody can scroll while they hold. So a day in play has just the window's height, and the floor
+   gets what the other parts leave. */
+.in-play { max-height: max(100dvh, 18rem) }
+.in-play .game { min-height: 0 }
+
 @media (width < 56rem) and (orientation: portrait) {
-  .page { padding: 0.5rem }
+  .page { --feed-height: 14rem; padding: 0.5rem }
   .game { grid-template: auto / minmax(0, 1fr); gap: 0.7rem; height: auto }
+
+  /* Only the feed may be below the window. */
+  .in-play { max-height: calc(max(100dvh, 32rem) + 0.7rem + var(--feed-height)) }
+  .in-play .game { display: flex; flex-direction: column }
+  .in-play aside { flex: none }
+}
+
+@media (height < 24rem) and (orientation: landscape) {
+  .in-play { gap: 0.4rem; padding: 0.25rem 0.5rem 0.4rem }
+  .in-play .game { flex-grow: 1; gap: 0.7rem }
 }

@@ -25,7 +25,7 @@ claim never uses button.Button.press except [press_key, HoldButton]
 claim never uses Storage.set except [saved.keep_best, saved.toggle_mute]
 
 view Page() {
-  <div id="top" class="page light" on.keydown={press_key(event)} on.keyup={release_key(event)}>
+  <div id="top" class="page light" class.in-play={game.is_in_play} on.keydown={press_key(event)} on.keyup={release_key(event)}>
     <Header/>
     if game.phase == :report { <Report day={game.day} office={game.office}/> } else { <Game/> }
   </div>
@@ -53,11 +53,9 @@ fn press_key(event: KeyEvent) {
     return
   }
 
-  is_in_play = game.phase is :playing | :closing
-
   // A space bar that's still down from the game mustn't scroll the report away.
-  if is_in_play or event.repeat { event.prevent_default() }
-  if is_in_play { game.press(:key(" ")) }
+  if game.is_in_play or event.repeat { event.prevent_default() }
+  if game.is_in_play { game.press(:key(" ")) }
 }
 
 fn release_key(event: KeyEvent) {

@@ -26,6 +26,6 @@ text { fill: var(--ink); font-weight: 700; text-anchor: middle }
   to { transform: translateY(2px) rotate(1.5deg) }
 }
 
-@media (width < 40rem) {
+@media (width < 44rem), (height < 36rem) {
   .name { font-size: 20px }
 }

@@ -30,5 +30,17 @@ ul { display: grid; align-content: start; gap: 0.6rem; margin: 0; padding: 0; li
 @media (width < 56rem) and (orientation: portrait) {
   /* Below the button, the player's thumb would hide it. */
   .queue { order: -1; height: 4.6rem }
-  .feed { flex: none; height: 14rem }
+  .feed { flex: none; height: var(--feed-height) }
+}
+
+/* In a narrow column, a subject may take two lines. */
+@media (width < 50rem) and (orientation: landscape) {
+  .queue { height: 7.2rem }
+  .errand { padding-inline: 0.7rem }
+  .errand strong { font-size: 1.2rem }
+}
+
+@media (height < 24rem) and (orientation: landscape) {
+  .queue { flex: 1 }
+  .feed { display: none }
 }

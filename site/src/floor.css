@@ -9,7 +9,8 @@
 .label rect { fill: currentColor }
 .label text { fill: #fff; font-size: 14px; font-weight: 700; text-anchor: middle }
 
-/* Where the button is under the office, this leaves room for it and the urgent mail. */
+/* Where the briefing is under the office, this leaves room for its start. */
 @media (width < 56rem) and (orientation: portrait) {
-  .floor { max-height: max(100dvh - 27rem, 11rem) }
+  .floor { height: auto; min-height: 0; max-height: max(100dvh - 27rem, 11rem) }
+  :global(.in-play) .floor { max-height: none }
 }

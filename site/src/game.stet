@@ -29,6 +29,7 @@ pub var is_still = false
 
 var button = Button()
 
+pub live is_in_play = @phase is :playing | :closing
 pub live is_holding = @phase == :playing and @button.is_down()
 pub live current_score = Score(@office)
 

@@ -16,3 +16,18 @@ nav button[aria-current="true"] { background: var(--ink); color: #fff }
   nav { order: 1; width: 100%; gap: 0 }
   nav button { flex: 1; padding-inline: 0.2rem }
 }
+
+/* During play on a small phone, the floor needs the height. */
+@media (width < 23rem) {
+  :global(.in-play) h1 { font-size: 1.1rem }
+}
+
+@media (width < 50rem) and (orientation: landscape) {
+  :global(.in-play) nav { order: 0; width: auto }
+  :global(.in-play) h1 { font-size: 1.1rem }
+}
+
+@media (height < 24rem) and (orientation: landscape) {
+  :global(.in-play) nav button { padding: 0.45rem }
+  :global(.in-play) .stars { display: none }
+}

@@ -19,7 +19,7 @@ var listener = shortcuts.Listener()
 pub fn run_shortcut(event: KeyEvent) {
   if event.repeat { return }
   match @listener.press(event, @commands) else return {
-    :restart => if game.phase is :playing | :closing { game.start() }
+    :restart => if game.is_in_play { game.start() }
     :mute => saved.toggle_mute()
   }
 }
@@ -34,7 +34,7 @@ pub view Header() {
         aria-label="Start the day over"
         data-tip="Start the day over"
         data-tip-keys="R"
-        disabled={game.phase is not :playing | :closing}
+        disabled={not game.is_in_play}
         on.click={game.start()}
       >
         <Icon name={icons.rotate_ccw}/>

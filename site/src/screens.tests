@@ -75,7 +75,7 @@ test "the game fits every larger screen too" {
   }
 
   for width in [667, 672, 799, 800, 896, 1280] {
-    for height in [320, 383, 384, 480, 660] { expect_game_fits(tab, width, height) }
+    for height in [320, 383, 384, 480, 576, 660] { expect_game_fits(tab, width, height) }
   }
 
   expect_game_fits(tab, 768, 1024)

@@ -1,4 +1,4 @@
-.stage { display: flex; flex-direction: column; min-width: 0; min-height: 0; padding: 0.6rem 0.9rem; transition: background 0.15s, box-shadow 0.15s }
+.stage { display: flex; flex-direction: column; min-width: 0; min-height: 0; container-type: inline-size; padding: 0.6rem 0.9rem; transition: background 0.15s, box-shadow 0.15s }
 .stage.paused { background: #e6ecff; box-shadow: 0 0 0 4px var(--pause) }
 
 .picture { position: relative; flex: 1; min-height: 0 }
@@ -50,4 +50,19 @@ dd { margin: 0; font-size: 1.25rem; font-weight: 700 }
   .coach { min-height: 2.4em; font-size: 0.9rem; line-height: 1.2 }
   .clock, dd { font-size: 1rem }
   dl { gap: 0.6rem; font-size: 0.8rem }
+}
+
+@media (width < 56rem) and (orientation: portrait) {
+  .picture { display: flex; flex: initial; flex-direction: column }
+}
+
+@media (height < 24rem) and (orientation: landscape) {
+  .stage { padding: 0.2rem 0.4rem }
+  .coach { min-height: 1.2em; font-size: 0.75rem; line-height: 1.2 }
+}
+
+/* The figures mustn't wrap as they grow, which would move the floor. The header names the day. */
+@container (width < 25rem) {
+  :global(.in-play) .day { display: none }
+  .figures, dl div { column-gap: 0.2rem }
 }

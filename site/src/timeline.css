@@ -18,5 +18,9 @@ text { fill: var(--muted-foreground); font-size: 11px; text-anchor: middle }
 }
 
 @media (height < 30rem) {
-  .timeline { display: none }
+  .timeline, .key { display: none }
+}
+
+@media (height < 41rem) and (width < 56rem) and (orientation: portrait) {
+  :global(.in-play) .timeline { display: none }
 }
