@@ -26,3 +26,10 @@ test "the strip shows a pause, the replies and the time where they belong" {
   wait(8s)
   expect tab.count(css(".latecomer")) == 0
 }
+
+test "the key explains the green bars and the faces" {
+  tab = start_day("Monday")
+  expect tab.texts(css(".key li"))
+    == ["replies", "pauses", "urgent mail", "on time", "late", "coming back"]
+  expect tab.count(css(".key .face")) == 1
+}
