@@ -33,3 +33,33 @@ test "the key explains the green bars and the faces" {
     == ["replies", "pauses", "urgent mail", "on time", "late", "coming back"]
   expect tab.count(css(".key .face")) == 1
 }
+
+// By 10:30 the taxi's message was on time, the payroll is late, and Bea and Dev are still away.
+test "each kind of mark on the strip has an entry in the key" {
+  tab = start_day("Monday")
+  wait(2.5s)
+  hold_space(tab, 6.5s)
+  marks = [".replies", ".pause", ".errand:not(.done, .late)", ".done", ".late", ".face"]
+  for mark in marks {
+    expect tab.count(css(".timeline {mark}")) > 0 and tab.count(css(".key {mark}")) == 1
+  }
+
+  // The rest is the strip itself, its hours and its needle.
+  known = "{marks.join(", ")}, .latecomer, .track, text, .needle"
+  expect tab.count(css(".timeline > :not({known})")) == 0
+}
+
+test "the key shows exactly when the strip does" {
+  set_time_limit(120s)
+  tab = start_day("Monday")
+  for (width, height, is_shown) in [
+    (1280, 800, true),
+    (768, 1024, true),
+    (375, 660, true),
+    (320, 568, false),
+    (932, 430, false),
+  ] {
+    tab.resize(width, height)
+    expect tab.is_visible(css(".timeline")) == is_shown and tab.is_visible(css(".key")) == is_shown
+  }
+}
