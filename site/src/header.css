@@ -27,7 +27,7 @@ nav button[aria-current="true"] { background: var(--ink); color: #fff }
   :global(.in-play) h1 { font-size: 1.1rem }
 }
 
-@media (height < 24rem) and (orientation: landscape) {
-  :global(.in-play) nav button { padding: 0.45rem }
+@media (height < 24rem), (height < 44rem) and (orientation: portrait) {
+  :global(.in-play) nav button { padding-block: 0.45rem }
   :global(.in-play) .stars { display: none }
 }

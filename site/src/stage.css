@@ -14,8 +14,7 @@ dt { color: var(--muted-foreground) }
 dd { margin: 0; font-size: 1.25rem; font-weight: 700 }
 .held dd { color: var(--pause) }
 .bad dd, .bad dt { color: var(--anger) }
-.captions { display: flex; align-items: end; justify-content: space-between; gap: 1rem; padding-inline: 1.2rem }
-.coach { min-height: 1.5em; font-size: 1.05rem; font-weight: 700; line-height: 1.5 }
+.coach { flex: none; min-height: 1.5em; padding-inline: 1.2rem; font-size: 1.05rem; font-weight: 700; line-height: 1.5 }
 
 .stamp {
   position: absolute;
@@ -46,14 +45,14 @@ dd { margin: 0; font-size: 1.25rem; font-weight: 700 }
 
 @media (width < 56rem) {
   .stage { padding: 0.4rem }
-  .captions { padding-inline: 0.4rem }
-  .coach { min-height: 2.4em; font-size: 0.9rem; line-height: 1.2 }
+  .coach { min-height: 2.4em; padding-inline: 0.4rem; font-size: 0.9rem; line-height: 1.2 }
   .clock, dd { font-size: 1rem }
   dl { gap: 0.6rem; font-size: 0.8rem }
 }
 
 @media (width < 56rem) and (orientation: portrait) {
   .picture { display: flex; flex: initial; flex-direction: column }
+  .coach:empty { display: none }
 }
 
 @media (height < 24rem) and (orientation: landscape) {

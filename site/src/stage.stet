@@ -16,12 +16,9 @@ pub view Stage() {
       <Floor office={game.office} tick_fraction={game.tick_fraction} is_still={game.is_still}/>
       if game.phase == :closing { <Stamp/> }
     </div>
-    <div class="captions">
-      <p class="coach">
-        if game.phase != :briefing { "{coach.advice(game.office, game.is_holding)}" }
-      </p>
-      <timeline.Key/>
-    </div>
+    <p class="coach">
+      if game.phase != :briefing { "{coach.advice(game.office, game.is_holding)}" }
+    </p>
     <Timeline office={game.office}/>
   </section>
 }

@@ -10,11 +10,14 @@ text { fill: var(--muted-foreground); font-size: 11px; text-anchor: middle }
 .errand.late { fill: var(--anger) }
 .needle { fill: var(--ink) }
 
-.key { display: flex; flex: none; gap: 0.8rem; margin: 0; padding: 0; color: var(--muted-foreground); font-size: 0.78rem; list-style: none }
-.key li::before { content: ""; display: inline-block; width: 0.6rem; height: 0.6rem; margin-inline-end: 0.3rem; border-radius: 2px; background: var(--swatch) }
+.key { display: flex; flex: none; flex-wrap: wrap; justify-content: center; gap: 0 0.9rem; margin: 0; padding: 0; color: var(--muted-foreground); font-size: 0.78rem; list-style: none }
+.key li { display: flex; align-items: center; gap: 0.3rem }
+.key svg { width: 10px; height: 10px }
+.key .sample-face { width: 16px }
 
 @media (width < 56rem) {
-  .key { display: none }
+  .key { column-gap: 0.3rem; font-size: 0.65rem }
+  .key li { gap: 0.2rem }
 }
 
 @media (height < 30rem) {
@@ -22,5 +25,5 @@ text { fill: var(--muted-foreground); font-size: 11px; text-anchor: middle }
 }
 
 @media (height < 41rem) and (width < 56rem) and (orientation: portrait) {
-  :global(.in-play) .timeline { display: none }
+  :global(.in-play) :is(.timeline, .key) { display: none }
 }

@@ -28,13 +28,23 @@ pub view Timeline(office: Office) {
     <Latecomers plan={office.plan} now={office.post.now}/>
     <rect class="needle" x="{percent(office.post.now)}%" y="-3" width="2.5" height={baseline + 6}/>
   </svg>
+  <Key/>
 }
 
-pub view Key() {
+// Each sample is drawn with the strip's own classes, so that their colors can't differ.
+view Key() {
   <ul class="key" aria-hidden="true">
-    <li style.--swatch="var(--anger)">"replies"</li>
-    <li style.--swatch="#b9c3e8">"pauses"</li>
-    <li style.--swatch="#f0ad00">"urgent mail"</li>
+    <li><svg><rect class="replies" width="100%" height="100%" rx="2"/></svg>"replies"</li>
+    <li><svg><rect class="pause" width="100%" height="100%" rx="2"/></svg>"pauses"</li>
+    <li><svg><rect class="errand" y="3" width="100%" height="4" rx="2"/></svg>"urgent mail"</li>
+    <li><svg><rect class="errand done" y="3" width="100%" height="4" rx="2"/></svg>"on time"</li>
+    <li><svg><rect class="errand late" y="3" width="100%" height="4" rx="2"/></svg>"late"</li>
+    <li>
+      <svg class="sample-face">
+        <g transform="translate(8 5) scale(0.26)"><Face person={:bea} mood={:on_edge}/></g>
+      </svg>
+      "coming back"
+    </li>
   </ul>
 }
 
