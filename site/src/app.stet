@@ -25,7 +25,13 @@ claim never uses button.Button.press except [press_key, HoldButton]
 claim never uses Storage.set except [saved.keep_best, saved.toggle_mute]
 
 view Page() {
-  <div id="top" class="page light" class.in-play={game.is_in_play} on.keydown={press_key(event)} on.keyup={release_key(event)}>
+  <div
+    id="top"
+    class="page light"
+    class.in-play={game.is_in_play}
+    on.keydown={press_key(event)}
+    on.keyup={release_key(event)}
+  >
     <Header/>
     if game.phase == :report { <Report day={game.day} office={game.office}/> } else { <Game/> }
   </div>

@@ -128,7 +128,7 @@ test "urgent mail counts down, and is late if it's held too long" {
 
 test "on a small screen, the office, the button and the urgent mail all show at once" {
   set_time_limit(120s)
-  (width, height) = each((375, 660), (844, 390), (768, 1024))
+  (width, height) = each((320, 568), (667, 320), (375, 660), (844, 390), (768, 1024))
   tab = open_tab("/")
   tab.resize(width, height)
   tab.click("Friday")

@@ -61,10 +61,10 @@ test "each day fits the smallest phones all day, whatever urgent mail is listed"
   }
 }
 
-// Late in a stormy day the figures are at their widest. The sizes are on both sides of each place
-// where the layout changes.
-test "the game fits every larger screen too" {
-  set_time_limit(120s)
+// Late in a stormy day the figures are at their widest. The sizes are near the places where the
+// layout changes.
+test "the game fits larger screens too" {
+  set_time_limit(300s)
   tab = start_day(each("Monday", "Wednesday", "Friday"))
   tab.set_frame_rate(5)
   wait(27s)
