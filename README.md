@@ -47,11 +47,12 @@ Nothing is random, so the same presses always give the same day.
 ## What the screen shows
 
 - The preview says how many replies the whole day has if nobody steps in. With reduced motion it's a
-  still picture, which shows every name and dot.
+  still picture, which shows every name and dot, and leaves out mail in the air that could hide one.
 - The smallest screens are 320 by 568 and 667 by 320. During play, the whole floor, the whole button
-  and the listed urgent mail show at once. The header and the timeline shrink or give way for that.
+  and the listed urgent mail show at once. The header shrinks for that, and the timeline gives way.
+  On a short screen that's held sideways, so does the feed of replies.
 - A held urgent letter leaves names, dots and piles clear, and a shout leaves the rugs' labels clear.
-- The timeline's key explains each of its colors, and its faces.
+- The timeline's key shows wherever the timeline does, and explains its colors and its faces.
 - The hours above a tree are at least 10 pixels high when it's first shown, so a narrow tree may
   label fewer of them.
 
@@ -77,9 +78,12 @@ There's one exception throughout: if the thread outlasts the day, the server del
   they're away. Their dots then empty. There are no other replies, and no bundle is answered twice.
 - **Every reply in the final tree has exactly one parent,** which is an earlier message in the
   tree. The tree has each message of the thread once, and only Maud's first has no parent.
-- **A day is won exactly when** the thread has died, and each urgent message that was planned for
-  before then arrived by its deadline. The thread dies as soon as nobody is writing and no mail is
-  left. A lost day earns no stars, and a win earns one, and one more for each par that it meets.
+- **A day is won exactly when** it ends with nobody writing and no mail left, and each urgent message
+  that was planned for before then arrived by its deadline. It ends that way as soon as it can. A
+  lost day earns no stars, and a win earns one, and one more for each par that it meets.
+- **At the thread's time of death some mug mail was delivered,** and none was sent or delivered
+  later. That time is worked out only for a day that ended with nobody writing and no mail left.
+  That the report prints it is only tested.
 - **A tick of the office always ends, and never panics.** That isn't proved of any other code, and
   the other claims are about calls that return.
 
@@ -115,12 +119,15 @@ page is built.
   and on made-up offices.
 - That each day rages on if it's left alone, that a scripted player with human margins can earn
   all three stars, and that a storm in full swing can still be broken. No person has playtested it.
+- That no single hold which begins before Maud's message lands wins, for each tick on which it could
+  end. That the urgent mail at 9:00 changes nothing for a player who lets her message land.
 - The numbers on the piles, the count of late mail, which goal each star is shown beside, when each
   piece of advice is given, and the tree's counts and layout, in which no two lines cross.
 - The page itself: the clock's speed, the button under keys, a mouse and a finger, that a right
   click doesn't hold it, each day played to three stars, the figures and drawings, the saved stars
   in one tab and in two, and the fit on small screens. The tests check when sounds are due, but not
   how they sound.
+- Everything under "What the screen shows", with one machine's fonts.
 - That held mail never covers anyone's dots, that urgent mail which can still be on time is always
   listed and readable, and that each tree can be read by keyboard, and its outline on a phone.
 
