@@ -51,7 +51,7 @@ Nothing is random, so the same presses always give the same day.
 - The smallest screens are 320 by 568 and 667 by 320. During play, the whole floor, the whole button
   and the listed urgent mail show at once. The header shrinks for that, and the timeline gives way.
   On a short screen that's held sideways, so does the feed of replies.
-- A held urgent letter leaves names, dots and piles clear, and a shout leaves the rugs' labels clear.
+- A held urgent letter leaves names, dots and piles clear, and no shout covers a rug's label.
 - The timeline's key shows wherever the timeline does, and explains its colors and its faces.
 - The hours above a tree are at least 10 pixels high when it's first shown, so a narrow tree may
   label fewer of them.
@@ -78,9 +78,9 @@ There's one exception throughout: if the thread outlasts the day, the server del
   they're away. Their dots then empty. There are no other replies, and no bundle is answered twice.
 - **Every reply in the final tree has exactly one parent,** which is an earlier message in the
   tree. The tree has each message of the thread once, and only Maud's first has no parent.
-- **A day is won exactly when** it ends with nobody writing and no mail left, and each urgent message
-  that was planned for before then arrived by its deadline. It ends that way as soon as it can. A
-  lost day earns no stars, and a win earns one, and one more for each par that it meets.
+- **A day is won exactly when** it ends with nobody writing and no mail left, and each urgent
+  message that was planned for before then arrived by its deadline. It ends that way as soon as it
+  can. A lost day earns no stars, and a win earns one, and one more for each par that it meets.
 - **At the thread's time of death some mug mail was delivered,** and none was sent or delivered
   later. That time is worked out only for a day that ended with nobody writing and no mail left.
   That the report prints it is only tested.

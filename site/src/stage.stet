@@ -27,7 +27,9 @@ view Figures() {
   score = game.current_score
 
   <div class="figures">
-    <p class="clock"><span class="day">"{game.day.title} "</span><time>{time_of_day(game.office.post.now)}</time></p>
+    <p class="clock">
+      <span class="day">"{game.day.title} "</span><time>{time_of_day(game.office.post.now)}</time>
+    </p>
     if game.phase == :briefing {
       <Forecast day={game.day}/>
     } else {
