@@ -44,6 +44,31 @@ are five days, and each takes at most 48 seconds.
 
 Nothing is random, so the same presses always give the same day.
 
+## Replays and practice
+
+Three rules always hold. At every tick, however you got there, a replay shows the office as it was
+then. A day that you take over goes as one played from 9:00 with the same pauses would. Watching and
+practising never change your saved stars.
+
+- **Every report offers "Watch the replay".** It opens stopped at 9:00, is silent, and isn't kept
+  between visits. Space plays and stops, whatever has the focus, so Enter presses the other buttons.
+  The slider reaches every tick, and Left and Right, or the arrows beside Play, step one office
+  minute. Moving stops the playing. At the day's end, you can neither play nor take over.
+- A tick shows as paused if the mail was held on the way to it, unless the day is over.
+- **The moments** are in order of time, with late mail first in a tie. A letting go gives the mug
+  messages that the next tick delivered, and whose dots they filled, and leads to the end of its
+  hold. If that next tick is 17:00, it counts all that was left. A hold that lasts until 17:00 isn't
+  listed. A late message is listed at its due time, and leads to one second before that.
+- **"Take over from here"** keeps the day up to that tick, and drops the rest. The office stands
+  still for a count-in of three seconds. The next tick comes as that ends, and is paused if the
+  button is down just then. A key that was down before the count-in has to be pressed afresh.
+- **The day is then practice.** Its report says how many stars it would have earned, and neither
+  tells where the mug was nor leads on to the next day. During play, R returns to the latest
+  takeover. "Play Monday again", or picking a day, leaves practice. A practice day can be replayed
+  and taken over in turn.
+- **"Show me how"** is in each report with fewer than three stars. It replays a fixed three-star
+  day, with no hold, or gap between holds, under 0.3 s. That can be taken over too.
+
 ## What the screen shows
 
 - The preview says how many replies the whole day has if nobody steps in. With reduced motion it's a
@@ -51,10 +76,16 @@ Nothing is random, so the same presses always give the same day.
 - The smallest screens are 320 by 568 and 667 by 320. During play, the whole floor, the whole button
   and the listed urgent mail show at once. The header shrinks for that, and the timeline gives way.
   On a short screen that's held sideways, so does the feed of replies.
+- Practice fits as play does. A replay shows the whole floor, the slider, Play and "Take over from
+  here" at once, and the rest may scroll. Choosing a moment scrolls back up to the floor.
+- The header says "Practice", "Replay" or "Example", in place of the title if there isn't room.
+- In a stopped replay or a count-in, nothing on the floor moves, ripples or fades.
 - A held urgent letter leaves names, dots and piles clear, and no shout covers a rug's label.
 - The timeline's key shows wherever the timeline does, and explains its colors and its faces.
-- The hours above a tree are at least 10 pixels high when it's first shown, so a narrow tree may
-  label fewer of them.
+- The hours above a tree are whole and at least 10 pixels high when it's first shown, so a narrow
+  tree may label fewer of them.
+- Where a report says to hold until the red bundles turn blue, on a day with Auto-reply, it adds
+  that Auto-reply's never does.
 
 ## What's proved
 
