@@ -5,7 +5,9 @@ text { font-size: 11px; text-anchor: middle }
 .hour { stroke: var(--edge); stroke-dasharray: 3 4 }
 
 .hours { position: relative; height: 1.4rem; container-type: inline-size; user-select: none }
-.time { position: absolute; color: var(--muted-foreground); font-size: 14px; translate: -50% }
+
+/* Where the drawing's margin is less than half a label, the first and the last move inward. */
+.time { position: absolute; left: clamp(2.4ch, var(--at), 100% - 2.4ch); color: var(--muted-foreground); font-size: 14px; translate: -50% }
 
 @container (width < 28rem) {
   .long .time:nth-child(even) { display: none }

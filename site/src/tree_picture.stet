@@ -89,7 +89,7 @@ pub view TreePicture(office: Office, nodes: [Node], selected: Size, width: F64, 
 view Hours(last_tick: Int, scale: Scale, width: F64) {
   <div class="hours" class.long={last_tick > 4 * ticks_per_hour} aria-hidden="true">
     for tick in 0..=last_tick by ticks_per_hour {
-      <span class="time" style.left="{100.0 * scale.x(tick) / width}%">{time_of_day(tick)}</span>
+      <span class="time" style.--at="{100.0 * scale.x(tick) / width}%">{time_of_day(tick)}</span>
     }
   </div>
 }

@@ -42,3 +42,17 @@ test "at any width, a short tree and a long one open with readable hours, each a
     }
   }
 }
+
+// A tree that opens on a wide screen has slimmer margins, and keeps them when the phone is turned.
+test "every hour shows whole on a phone that's turned upright for the report" {
+  set_time_limit(120s)
+  tab = start_day("Friday")
+  tab.resize(660, 375)
+  tab.set_frame_rate(5)
+  wait(51s)
+  for width in [375, 320] {
+    tab.resize(width, 660)
+    expect tab.texts(css(".thread .time")).last() == "17:00"
+    expect_readable_hours(tab)
+  }
+}
