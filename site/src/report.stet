@@ -80,10 +80,7 @@ fn summary(day: Day, office: Office, score: Score) -> Text {
   (story, advice) = match outcome_of(office) {
     :won => return "{obituary(office, replies)} {day.epilogue()}"
     :late => return "{obituary(office, replies)} But {late} late."
-    :still_replying => (
-      "The thread outlasted the day, with {replies}.",
-      "Hold while people type, and keep holding until the red bundles turn blue.",
-    )
+    :still_replying => ("The thread outlasted the day, with {replies}.", how_to_hold(office))
     :undelivered => (
       "After {replies}, nobody was writing at 17:00, but mail was still waiting.",
       "Let go before the day ends.",
@@ -91,6 +88,12 @@ fn summary(day: Day, office: Office, score: Score) -> Text {
   }
 
   if score.late > 0 { "{story} {late} late, too." } else { "{story} {advice}" }
+}
+
+fn how_to_hold(office: Office) -> Text {
+  advice = "Hold while people type, and keep holding until the red bundles turn blue."
+  has_auto_reply = office.plan.seats.any(seat => seat.person == :robot)
+  if has_auto_reply { "{advice} Auto-reply's never does." } else { advice }
 }
 
 fn obituary(office: Office, replies: Str) -> Text {

@@ -161,3 +161,10 @@ test "holding Maud's message for less leaves nothing late, and the storm still c
   expect tab.has_text(css(".story p"), "The thread outlasted the day, with 104 replies. Hold while")
   expect tab.count(css(".met")) == 0
 }
+
+test "only on Thursday and Friday, the advice adds that Auto-reply's bundle never turns blue" {
+  day = each(Day.all)
+  office = play_holds(day, [])
+  ending = if day is :thursday | :friday { "blue. Auto-reply's never does." } else { "blue." }
+  expect summary(day, office, Score(office)).ends_with("until the red bundles turn {ending}")
+}
