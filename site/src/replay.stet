@@ -1,0 +1,54 @@
+// A day to watch again. Nothing is random, so its pauses are enough to bring back every tick.
+import ./office { Office }
+import ./plan { Plan }
+
+// It has the office as it was on each tick, so that moving about in it costs nothing, and what a
+// tick shows can't depend on the way there.
+pub type Replay { pub readonly offices: List<Office> }
+  claim @offices.size >= 1
+
+pub fn Replay.new(day: Office) -> Replay {
+  claim is_played(result.offices, day.plan, day.holds)
+
+  var offices: List<Office> = [Office(day.plan)]
+  for tick, is_paused in day.holds { offices.push(after_tick(offices[tick], is_paused)) }
+  Replay { offices }
+}
+
+pub fn Replay.last_tick(self) -> Int { @offices.size - 1 }
+
+pub fn after_tick(office: Office, is_paused: Bool) -> Office {
+  var next = copy office
+  next.tick(is_paused)
+  next
+}
+
+// Whether these are the offices of a day that's played from 9:00, with these ticks paused.
+pub spec fn is_played(offices: [Office], plan: Plan, holds: [Bool]) -> Bool {
+  offices.size == holds.size + 1
+    and identical(offices[0], Office(plan))
+    and every tick, is_paused in holds {
+      identical(offices[tick + 1], after_tick(offices[tick], is_paused))
+    }
+}
+
+// Two such days are the same for as long as their pauses are. So a replay is the day that was
+// played, and a day that goes on from one of its ticks is the one that those pauses would give from
+// 9:00.
+pub proof fn same_pauses_give_the_same_office(
+  plan: Plan,
+  offices: [Office],
+  holds: [Bool],
+  others: [Office],
+  other_holds: [Bool],
+  tick: Size,
+) {
+  require is_played(offices, plan, holds) and is_played(others, plan, other_holds)
+  require tick <= holds.size and tick <= other_holds.size
+  require every earlier in 0..tick { holds[earlier] == other_holds[earlier] }
+  claim identical(offices[tick], others[tick])
+
+  if tick > 0 {
+    same_pauses_give_the_same_office(plan, offices, holds, others, other_holds, tick - 1)
+  }
+}
