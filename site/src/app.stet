@@ -1,5 +1,6 @@
 // A game in which the player pauses an office's mail to break up a reply-all storm.
 import ./briefing { Briefing }
+import ./coach
 import ./feed { Feed, UrgentQueue }
 import ./game
 import ./header { Header }
@@ -38,15 +39,26 @@ view Page() {
 }
 
 view Game() {
+  live advice: Text = if game.phase == :briefing {
+    ""
+  } else {
+    coach.advice(game.office, game.is_holding)
+  }
+
   <main class="game">
-    <Stage/>
+    <Stage
+      office={game.office}
+      tick_fraction={game.tick_fraction}
+      is_paused={game.is_holding}
+      caption={@advice}
+    />
     <aside>
       if game.phase == :briefing {
         <Briefing/>
       } else {
         <HoldButton/>
-        <UrgentQueue/>
-        <Feed/>
+        <UrgentQueue office={game.office}/>
+        <Feed office={game.office}/>
       }
     </aside>
   </main>

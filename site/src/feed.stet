@@ -1,7 +1,6 @@
 // The panels beside the office during play: urgent mail that's waiting, and the latest replies.
 import ./clock { in_seconds, time_of_day }
 import ./face { Portrait }
-import ./game
 import ./office { Office }
 import ./score { Urgent }
 import ./script
@@ -11,8 +10,8 @@ const latest_count = 10
 // The queue has room for this many. Any that have waited longer are already late.
 const most_cards = 2
 
-pub view UrgentQueue() {
-  live waiting = score.urgent_mail(game.office).filter(urgent => not urgent.is_delivered)
+pub view UrgentQueue(office: Office) {
+  live waiting = score.urgent_mail(office).filter(urgent => not urgent.is_delivered)
 
   <section class="queue" aria-label="Urgent mail">
     if @waiting.is_empty() { <p class="none">"No urgent mail is waiting."</p> }
@@ -37,12 +36,12 @@ view UrgentCard(urgent: Urgent) {
   </div>
 }
 
-pub view Feed() {
+pub view Feed(office: Office) {
   <section class="feed sheet" aria-label="The latest in the thread">
     <h2>"Re: Re: Has anyone seen my mug?"</h2>
     <ul>
-      for id in latest_in_thread(game.office) {
-        <li><Letter office={game.office} id={id}/></li>
+      for id in latest_in_thread(office) {
+        <li><Letter office={office} id={id}/></li>
       }
     </ul>
   </section>

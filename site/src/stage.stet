@@ -1,34 +1,31 @@
 // The office, with the day's figures above it and its timeline below.
 import ./clock { in_seconds, time_of_day }
-import ./coach
 import ./floor { Floor }
 import ./game
-import ./office { left_alone }
+import ./office { Office, left_alone }
 import ./outcome { outcome_of }
 import ./score { Score }
 import ./timeline { Timeline }
 import ./week { Day }
 
-pub view Stage() {
-  <section class="stage sheet" class.paused={game.is_holding} aria-label="The office">
-    <Figures/>
+pub view Stage(office: Office, tick_fraction: F64, is_paused: Bool, caption: Str) {
+  <section class="stage sheet" class.paused={is_paused} aria-label="The office">
+    <Figures office={office}/>
     <div class="picture">
-      <Floor office={game.office} tick_fraction={game.tick_fraction} is_still={game.is_still}/>
+      <Floor office={office} tick_fraction={tick_fraction} is_still={game.is_still}/>
       if game.phase == :closing { <Stamp/> }
     </div>
-    <p class="coach">
-      if game.phase != :briefing { "{coach.advice(game.office, game.is_holding)}" }
-    </p>
-    <Timeline office={game.office}/>
+    <p class="coach">{caption}</p>
+    <Timeline office={office}/>
   </section>
 }
 
-view Figures() {
-  score = game.current_score
+view Figures(office: Office) {
+  score = Score(office)
 
   <div class="figures">
     <p class="clock">
-      <span class="day">"{game.day.title} "</span><time>{time_of_day(game.office.post.now)}</time>
+      <span class="day">"{game.day.title} "</span><time>{time_of_day(office.post.now)}</time>
     </p>
     if game.phase == :briefing {
       <Forecast day={game.day}/>
