@@ -20,6 +20,6 @@ aside { display: flex; flex-direction: column; gap: 0.7rem; min-height: 0 }
 }
 
 @media (height < 24rem) and (orientation: landscape) {
-  .in-play { gap: 0.4rem; padding: 0.25rem 0.5rem 0.4rem }
+  .compact { gap: 0.4rem; padding: 0.25rem 0.5rem 0.4rem }
   .in-play .game { flex-grow: 1; gap: 0.7rem }
 }

@@ -5,6 +5,9 @@ import ./feed { Feed, UrgentQueue }
 import ./game
 import ./header { Header }
 import ./hold_button { HoldButton }
+import ./playback
+import ./replay
+import ./replay_screen { ReplayScreen }
 import ./report { Report }
 import ./stage { Stage }
 import ./office
@@ -17,6 +20,7 @@ claim never uses office.Office.tick except [
   game.preview_tick,
   game.preview_of,
   office.left_alone,
+  replay.Replay.new,
 ]
 
 claim never uses button.Button.pauses_next_tick except [game.play_tick]
@@ -30,11 +34,16 @@ view Page() {
     id="top"
     class="page light"
     class.in-play={game.is_in_play}
+    class.compact={game.is_in_play or game.phase == :replay}
     on.keydown={press_key(event)}
     on.keyup={release_key(event)}
   >
     <Header/>
-    if game.phase == :report { <Report day={game.day} office={game.office}/> } else { <Game/> }
+    match game.phase {
+      :report => <Report day={game.day} office={game.office}/>
+      :replay => if playback.watched is some(watched) { <ReplayScreen replay={watched}/> }
+      else => <Game/>
+    }
   </div>
 }
 
@@ -66,6 +75,7 @@ view Game() {
 
 // During play the space bar is the pause button, whatever has the focus.
 fn press_key(event: KeyEvent) {
+  if game.phase == :replay { replay_screen.press_key(event) }
   if event.key != " " {
     header.run_shortcut(event)
     return
@@ -77,6 +87,6 @@ fn press_key(event: KeyEvent) {
 }
 
 fn release_key(event: KeyEvent) {
-  if event.key == " " and game.is_holding { event.prevent_default() }
+  if event.key == " " and (game.is_holding or game.phase == :replay) { event.prevent_default() }
   game.release(:key(event.key))
 }

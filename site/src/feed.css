@@ -29,7 +29,8 @@ ul { display: grid; align-content: start; gap: 0.6rem; margin: 0; padding: 0; li
 
 @media (width < 56rem) and (orientation: portrait) {
   /* Below the button, the player's thumb would hide it. */
-  .queue { order: -1; height: 4.6rem }
+  :global(.in-play) .queue { order: -1 }
+  .queue { height: 4.6rem }
   .feed { flex: none; height: var(--feed-height) }
 }
 
@@ -41,6 +42,6 @@ ul { display: grid; align-content: start; gap: 0.6rem; margin: 0; padding: 0; li
 }
 
 @media (height < 24rem) and (orientation: landscape) {
-  .queue { flex: 1 }
-  .feed { display: none }
+  :global(.in-play) .queue { flex: 1 }
+  :global(.in-play) .feed { display: none }
 }

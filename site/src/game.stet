@@ -8,14 +8,9 @@ import ./score { Score }
 import ./sound
 import ./week { Day }
 
-const tick_ms = 1000.0 / F64(clock.ticks_per_second)
-
-// A hidden tab gets no frames, so a longer gap than this doesn't count in full.
-const longest_frame_ms = 200.0
-
 // During the briefing, the office shows a preview of the storm. `closing` is a moment to take in
 // the end of the day, and to let go of the button before the report comes.
-pub type Phase = briefing | playing | closing | report
+pub type Phase = briefing | playing | closing | report | replay
 
 pub var day = saved.first_day_to_win()
 pub var phase = Phase.briefing
@@ -56,6 +51,13 @@ pub fn start() {
   Window.scroll_to("top")
 }
 
+pub fn show_replay() {
+  @phase = :replay
+  Window.scroll_to("top")
+}
+
+pub fn show_report() { @phase = :report }
+
 pub fn press(grip: Grip) { @button.press(grip) }
 pub fn release(grip: Grip) { @button.release(grip) }
 
@@ -76,7 +78,7 @@ task keep_time {
   var last_frame = await Window.next_frame()
   loop {
     now = await Window.next_frame()
-    @tick_fraction += min(now - last_frame, longest_frame_ms) / tick_ms
+    @tick_fraction += clock.ticks_between_frames(last_frame, now)
     last_frame = now
     while @tick_fraction >= 1.0 {
       @tick_fraction -= 1.0

@@ -26,7 +26,10 @@ pub fn run_shortcut(event: KeyEvent) {
 
 pub view Header() {
   <header>
-    <h1>"Please Stop Replying All"</h1>
+    <div class="title">
+      <h1>"Please Stop Replying All"</h1>
+      if game.phase == :replay { <p class="mode">"Replay"</p> }
+    </div>
     <Days/>
     <div>
       <button

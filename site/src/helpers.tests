@@ -2,6 +2,7 @@
 import test_tabs { BrowserTab, css, open_tab, wait }
 
 pub const hold_button = "Hold to pause the mail"
+pub const slider = "Time of day"
 
 // Opens the page and plays a day's first tick. There's a frame for each tick, 20 to the second.
 pub fn start_day(day: Str) -> BrowserTab {
@@ -25,8 +26,8 @@ pub fn hold_space(tab: BrowserTab, time: Duration) {
 // Waits for the first tick on which the office's clock shows this time.
 pub fn wait_until(tab: BrowserTab, time: Str) {
   // A minute takes 100 ms. Reading the clock is slow, so only the last one goes a tick at a time.
-  wait(100ms * max(minutes_of(time) - minutes_of(tab.texts(css("time"))[0]) - 1, 0))
-  while tab.texts(css("time"))[0] != time { wait(50ms) }
+  wait(100ms * max(minutes_of(time) - minutes_of(clock_of(tab)) - 1, 0))
+  while clock_of(tab) != time { wait(50ms) }
 }
 
 fn minutes_of(time: Str) -> Int {
@@ -53,3 +54,26 @@ pub fn win_monday(tab: BrowserTab) {
 
 // The replies, the time paused and the number that are late, as they show above the office.
 pub fn figures(tab: BrowserTab) -> List<Text> { tab.texts(css(".figures dd")) }
+
+pub fn clock_of(tab: BrowserTab) -> Text { tab.texts(css(".clock time"))[0] }
+
+// Touches nothing until the report comes.
+pub fn finish_day(tab: BrowserTab) {
+  tab.set_frame_rate(5)
+  wait(54s)
+  tab.set_frame_rate(20)
+}
+
+// Lets go while Tom's pile is still red, and waits for the report.
+pub fn lose_monday() -> BrowserTab {
+  tab = start_day("Monday")
+  hold_between(tab, "9:29", "9:40")
+  finish_day(tab)
+  tab
+}
+
+// The words on the floor and round it, and how many there are of each mark.
+pub fn what_shows(tab: BrowserTab) -> List<Text> {
+  marks = [".paused", ".mark", ".typing", ".flight", ".provoking", ".timeline rect", ".done", ".late"]
+  tab.texts(css(".figures, .floor, .queue, .feed")) + marks.map(mark => "{mark}: {tab.count(css(mark))}")
+}

@@ -6,6 +6,7 @@ import ./goals { Goals }
 import ./deliveries { Deliveries }
 import ./office { Office, left_alone }
 import ./outcome { outcome_of, time_of_death }
+import ./playback
 import ./score { Score }
 import ./thread { Thread }
 import ./week { Day }
@@ -70,6 +71,7 @@ view Verdict(day: Day, office: Office) {
         <button class="primary" on.click={game.choose(tomorrow)}>"On to {tomorrow.title}"</button>
       }
       <button class.primary={next is none} on.click={game.start()}>"Play {day.title} again"</button>
+      <button on.click={playback.watch(office)}>"Watch the replay"</button>
     </div>
   </section>
 }

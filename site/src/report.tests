@@ -34,7 +34,8 @@ test "ending the thread doesn't win if the payroll was late" {
   expect tab.is_visible("Thread closed") and tab.count(css(".stamp.won")) == 0
   wait(1s)
   expect tab.is_visible("The thread died at 11:35, after 6 replies. But 1 urgent message was late.")
-  expect tab.count(css(".met")) == 0 and tab.texts(css(".buttons button")) == ["Play Monday again"]
+  expect tab.count(css(".met")) == 0
+  expect tab.texts(css(".buttons button")) == ["Play Monday again", "Watch the replay"]
 }
 
 test "a day that's left alone is lost, and can be played again from the start" {

@@ -1,6 +1,9 @@
 .stage { display: flex; flex-direction: column; min-width: 0; min-height: 0; container-type: inline-size; padding: 0.6rem 0.9rem; transition: background 0.15s, box-shadow 0.15s }
 .stage.paused { background: #e6ecff; box-shadow: 0 0 0 4px var(--pause) }
 
+/* These run by the browser's clock, and would go on while the office's stands still. */
+.stage.stopped :global(.floor *) { animation: none; transition: none }
+
 .picture { position: relative; flex: 1; min-height: 0 }
 
 .figures { display: flex; flex-wrap: wrap; align-items: baseline; justify-content: space-between; gap: 0 1rem; padding-inline: 0.4rem; font-variant-numeric: tabular-nums }
@@ -62,6 +65,6 @@ dd { margin: 0; font-size: 1.25rem; font-weight: 700 }
 
 /* The figures mustn't wrap as they grow, which would move the floor. The header names the day. */
 @container (width < 25rem) {
-  :global(.in-play) .day { display: none }
+  :global(.compact) .day { display: none }
   .figures, dl div { column-gap: 0.2rem }
 }

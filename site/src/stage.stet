@@ -8,8 +8,8 @@ import ./score { Score }
 import ./timeline { Timeline }
 import ./week { Day }
 
-pub view Stage(office: Office, tick_fraction: F64, is_paused: Bool, caption: Str) {
-  <section class="stage sheet" class.paused={is_paused} aria-label="The office">
+pub view Stage(office: Office, tick_fraction: F64, is_paused: Bool, caption: Str, is_stopped: Bool = false) {
+  <section class="stage sheet" class.paused={is_paused} class.stopped={is_stopped} aria-label="The office">
     <Figures office={office}/>
     <div class="picture">
       <Floor office={office} tick_fraction={tick_fraction} is_still={game.is_still}/>

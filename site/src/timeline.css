@@ -21,7 +21,7 @@ text { fill: var(--muted-foreground); font-size: 11px; text-anchor: middle }
 }
 
 @media (height < 30rem) {
-  .timeline, .key { display: none }
+  :global(.game) :is(.timeline, .key) { display: none }
 }
 
 @media (height < 41rem) and (width < 56rem) and (orientation: portrait) {

@@ -1,0 +1,51 @@
+// The replay that's being watched, and where it has got to. The player's own day stays in `game`.
+import ./clock { ticks_per_minute }
+import ./game
+import ./office { Office }
+import ./replay { Replay }
+
+pub var watched: Replay? = none
+pub var tick = 0
+
+// How far the screen is between this tick and the next. A stopped replay is exactly on its tick.
+pub var tick_fraction = 0.0
+pub var is_playing = false
+
+pub live last_tick = @watched?.last_tick() else 0
+pub live is_at_end = @tick == @last_tick
+
+pub fn watch(day: Office) {
+  @watched = Replay(day)
+  stop_at(0)
+  game.show_replay()
+}
+
+pub fn stop_at(chosen: Int) {
+  @tick = chosen.clamp(0, @last_tick)
+  @tick_fraction = 0.0
+  @is_playing = false
+}
+
+pub fn stop() { stop_at(@tick) }
+
+pub fn step(minutes: Int) { stop_at(@tick + minutes * ticks_per_minute) }
+
+pub fn play_or_stop() {
+  if @is_playing or @is_at_end { stop() } else { @is_playing = true }
+}
+
+task keep_time {
+  run while @is_playing and game.phase == :replay
+
+  var last_frame = await Window.next_frame()
+  loop {
+    now = await Window.next_frame()
+    @tick_fraction += clock.ticks_between_frames(last_frame, now)
+    last_frame = now
+    while @tick_fraction >= 1.0 {
+      @tick_fraction -= 1.0
+      @tick += 1
+      if @is_at_end { stop() }
+    }
+  }
+}
