@@ -4,6 +4,8 @@ import test_tabs { BrowserTab, css, open_tab, wait }
 pub const hold_button = "Hold to pause the mail"
 pub const slider = "Time of day"
 
+pub fn first_moment() -> Text { css(".moments li:first-child button") }
+
 // Opens the page and plays a day's first tick. There's a frame for each tick, 20 to the second.
 pub fn start_day(day: Str) -> BrowserTab {
   tab = open_tab("/")

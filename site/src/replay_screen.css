@@ -1,5 +1,6 @@
 .replay { display: grid; grid-template: minmax(0, 1fr) / minmax(0, 1fr) min(21.5rem, 36vw); gap: 1rem; height: calc(100dvh - 5.5rem) }
 aside { display: flex; flex-direction: column; gap: 0.7rem; min-height: 0 }
+aside :global(.feed) { min-height: 8rem }
 
 .controls { display: grid; flex: none; gap: 0.4rem }
 .controls div { display: grid; grid-template-columns: 1fr 2fr 1fr; gap: 0.4rem }

@@ -3,6 +3,7 @@ import icons { Icon }
 import ./clock { time_of_day }
 import ./feed { Feed, UrgentQueue }
 import ./game
+import ./moment_list { MomentList }
 import ./office { Office }
 import ./playback
 import ./replay { Replay, was_paused }
@@ -22,6 +23,7 @@ pub view ReplayScreen(replay: Replay) {
     <aside>
       <Controls/>
       <UrgentQueue office={office}/>
+      <MomentList replay={replay}/>
       <Feed office={office}/>
     </aside>
   </main>
