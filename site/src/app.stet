@@ -48,16 +48,18 @@ view Page() {
 }
 
 view Game() {
-  live advice: Text = if game.phase == :briefing {
-    ""
-  } else {
-    coach.advice(game.office, game.is_holding)
+  live is_counting_in = game.phase == :counting_in
+  live advice: Text = match game.phase {
+    :briefing => ""
+    :counting_in => "Get ready. Hold now to begin with the mail paused."
+    else => coach.advice(game.office, game.is_holding)
   }
 
   <main class="game">
     <Stage
       office={game.office}
-      tick_fraction={game.tick_fraction}
+      tick_fraction={if @is_counting_in { 0.0 } else { game.tick_fraction }}
+      is_stopped={@is_counting_in}
       is_paused={game.is_holding}
       caption={@advice}
     />
@@ -83,7 +85,7 @@ fn press_key(event: KeyEvent) {
 
   // A space bar that's still down from the game mustn't scroll the report away.
   if game.is_in_play or event.repeat { event.prevent_default() }
-  if game.is_in_play { game.press(:key(" ")) }
+  if game.is_in_play { game.press_key(event) }
 }
 
 fn release_key(event: KeyEvent) {

@@ -42,6 +42,13 @@ pub fn Button.release(edit self, grip: Grip) {
 // Whether it's down, and hasn't come up since the last tick.
 pub spec fn Button.is_held_throughout(self) -> Bool { @is_down() and not @was_let_go }
 
+// After a count-in, all that matters is whether it's down now.
+pub fn Button.forget_letting_go(edit self) {
+  claim @grips == old @grips and @is_held_throughout() == (old self).is_down()
+
+  @was_let_go = false
+}
+
 // Returns whether the next tick is paused. Letting go always opens the mail for a tick, even if the
 // button is pressed again before that tick comes.
 pub fn Button.pauses_next_tick(edit self) -> Bool {

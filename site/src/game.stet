@@ -8,9 +8,11 @@ import ./score { Score }
 import ./sound
 import ./week { Day }
 
+const count_in_ticks = 3 * clock.ticks_per_second
+
 // During the briefing, the office shows a preview of the storm. `closing` is a moment to take in
 // the end of the day, and to let go of the button before the report comes.
-pub type Phase = briefing | playing | closing | report | replay
+pub type Phase = briefing | counting_in | playing | closing | report | replay
 
 pub var day = saved.first_day_to_win()
 pub var phase = Phase.briefing
@@ -24,8 +26,13 @@ pub var is_still = false
 
 var button = Button()
 
-pub live is_in_play = @phase is :playing | :closing
-pub live is_holding = @phase == :playing and @button.is_down()
+// The office as it was at the latest takeover, which is what makes a day practice.
+pub var takeover: Office? = none
+pub var ticks_to_count = 0
+
+pub live is_practice = @takeover is not none
+pub live is_in_play = @phase is :counting_in | :playing | :closing
+pub live is_holding = @phase is :counting_in | :playing and @button.is_down()
 pub live current_score = Score(@office)
 
 fn preview_of(chosen: Day) -> Office {
@@ -37,15 +44,32 @@ fn preview_of(chosen: Day) -> Office {
 pub fn choose(chosen: Day) {
   @day = chosen
   @office = preview_of(chosen)
+  @takeover = none
   @phase = :briefing
 }
 
 pub fn start() {
-  @office = Office(@day.plan())
-  @tick_fraction = 0.0
-  @button = Button()
+  begin_at(Office(@day.plan()))
+  @takeover = none
   @phase = :playing
   play_cues()
+}
+
+pub fn take_over(from: Office) {
+  begin_at(from)
+  @takeover = from
+  @ticks_to_count = count_in_ticks
+  @phase = :counting_in
+}
+
+pub fn start_over() {
+  if @takeover is some(from) { take_over(from) } else { start() }
+}
+
+fn begin_at(from: Office) {
+  @office = from
+  @tick_fraction = 0.0
+  @button = Button()
 
   // On a small screen, the player may have scrolled down to read.
   Window.scroll_to("top")
@@ -61,6 +85,11 @@ pub fn show_report() { @phase = :report }
 pub fn press(grip: Grip) { @button.press(grip) }
 pub fn release(grip: Grip) { @button.release(grip) }
 
+// A key that was down before the count-in goes on repeating, and mustn't take the button that way.
+pub fn press_key(event: KeyEvent) {
+  if not (@is_practice and event.repeat) { press(:key(event.key)) }
+}
+
 // A key that's let go in another window is never reported.
 task release_on_blur {
   loop {
@@ -70,8 +99,8 @@ task release_on_blur {
 }
 
 task keep_time {
-  run while @phase is :briefing | :playing
-  restart on @phase
+  run while @phase is :briefing | :counting_in | :playing
+  restart on @phase == :briefing
 
   @is_still = @phase == :briefing and Window.matches_media("(prefers-reduced-motion: reduce)")
   if @is_still { return }
@@ -88,15 +117,24 @@ task keep_time {
 }
 
 fn tick() {
+  // The day moves on just as the count ends, so that the button can't change in between.
+  if @phase == :counting_in { count_down() }
   if @phase == :briefing {
     preview_tick()
   } else if @phase == :playing {
     play_tick(edit @office, edit @button)
     play_cues()
     if @office.ending is none { return }
-    saved.keep_best(@day, @current_score.stars(@day))
+    if not @is_practice { saved.keep_best(@day, @current_score.stars(@day)) }
     @phase = :closing
   }
+}
+
+fn count_down() {
+  @ticks_to_count -= 1
+  if @ticks_to_count > 0 { return }
+  @button.forget_letting_go()
+  @phase = :playing
 }
 
 fn play_cues() {

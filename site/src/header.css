@@ -2,6 +2,7 @@ header { display: flex; flex-wrap: wrap; align-items: center; gap: 0.4rem 0.8rem
 .title { display: flex; flex: 1; align-items: center; gap: 0.8rem }
 h1 { font-size: 1.75rem; white-space: nowrap }
 .mode { padding: 0.1rem 0.8rem; border: 2px solid; border-radius: 1rem; color: var(--pause); font-weight: 700 }
+.restart:has(small) { width: auto; padding-inline: 0.5rem }
 
 nav { display: flex; gap: 0.3rem }
 nav button { display: grid; justify-items: center; padding: 0.3rem 0.8rem; border-radius: var(--radius); font-weight: 600; line-height: 1.2 }

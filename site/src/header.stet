@@ -2,6 +2,7 @@
 import icons { Icon }
 import widgets/shortcuts { Command }
 import widgets/tooltips { Tooltips }
+import ./clock { time_of_day }
 import ./game
 import ./goals { Star }
 import ./saved
@@ -19,28 +20,40 @@ var listener = shortcuts.Listener()
 pub fn run_shortcut(event: KeyEvent) {
   if event.repeat { return }
   match @listener.press(event, @commands) else return {
-    :restart => if game.is_in_play { game.start() }
+    :restart => if game.is_in_play { game.start_over() }
     :mute => saved.toggle_mute()
   }
 }
 
 pub view Header() {
+  live taken_over_at = game.takeover.map(office => time_of_day(office.post.now))
+  live restart_label: Text = if @taken_over_at is some(time) {
+    "Start over from the takeover at {time}"
+  } else {
+    "Start the day over"
+  }
+
   <header>
     <div class="title">
       <h1>"Please Stop Replying All"</h1>
-      if game.phase == :replay { <p class="mode">"Replay"</p> }
+      if game.phase == :replay {
+        <p class="mode">"Replay"</p>
+      } else if game.is_practice {
+        <p class="mode">"Practice"</p>
+      }
     </div>
     <Days/>
     <div>
       <button
-        class="ghost icon"
-        aria-label="Start the day over"
-        data-tip="Start the day over"
+        class="restart ghost icon"
+        aria-label={@restart_label}
+        data-tip={@restart_label}
         data-tip-keys="R"
         disabled={not game.is_in_play}
-        on.click={game.start()}
+        on.click={game.start_over()}
       >
         <Icon name={icons.rotate_ccw}/>
+        if @taken_over_at is some(time) { <small>"Back to {time}"</small> }
       </button>
       <button
         class="ghost icon"

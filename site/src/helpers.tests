@@ -3,6 +3,7 @@ import test_tabs { BrowserTab, css, open_tab, wait }
 
 pub const hold_button = "Hold to pause the mail"
 pub const slider = "Time of day"
+pub const take_over_button = "Take over from here"
 
 pub fn first_moment() -> Text { css(".moments li:first-child button") }
 
@@ -76,6 +77,16 @@ pub fn lose_monday() -> BrowserTab {
 
 // The words on the floor and round it, and how many there are of each mark.
 pub fn what_shows(tab: BrowserTab) -> List<Text> {
-  marks = [".paused", ".mark", ".typing", ".flight", ".provoking", ".timeline rect", ".done", ".late"]
-  tab.texts(css(".figures, .floor, .queue, .feed")) + marks.map(mark => "{mark}: {tab.count(css(mark))}")
+  marks = [
+    ".paused", ".mark", ".typing", ".flight", ".provoking", ".timeline rect", ".done", ".late",
+  ]
+  tab.texts(css(".figures, .floor, .queue, .feed"))
+    + marks.map(mark => "{mark}: {tab.count(css(mark))}")
+}
+
+// From a report, this begins the count-in.
+pub fn take_over_at(tab: BrowserTab, tick: Int) {
+  tab.click("Watch the replay")
+  tab.type(slider, "{tick}")
+  tab.click(take_over_button)
 }

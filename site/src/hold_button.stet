@@ -14,7 +14,7 @@ pub view HoldButton() {
     on.pointerup={game.release(:pointer(event.id))}
     on.pointercancel={game.release(:pointer(event.id))}
     on.contextmenu.prevent={}
-    on.keydown.enter.prevent={game.press(:key("Enter"))}
+    on.keydown.enter.prevent={game.press_key(event)}
   >
     <Icon name={icons.pause}/>
     <span>

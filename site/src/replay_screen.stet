@@ -21,7 +21,7 @@ pub view ReplayScreen(replay: Replay) {
       caption={caption_of(office)}
     />
     <aside>
-      <Controls/>
+      <Controls office={office}/>
       <UrgentQueue office={office}/>
       <MomentList replay={replay}/>
       <Feed office={office}/>
@@ -34,7 +34,7 @@ fn caption_of(office: Office) -> Str {
   if was_paused(office) { "Mail is paused." } else { "Mail is getting through." }
 }
 
-view Controls() {
+view Controls(office: Office) {
   <section class="controls" aria-label="The replay">
     // The focus comes here and not to a button, which an Enter that's still down would click.
     <input
@@ -74,6 +74,9 @@ view Controls() {
         <Icon name={icons.chevron_right}/>
       </button>
     </div>
+    <button class="primary" disabled={playback.is_at_end} on.click={game.take_over(office)}>
+      "Take over from here"
+    </button>
     <button on.click={game.show_report()}>"Back to the report"</button>
   </section>
 }

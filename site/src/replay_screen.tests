@@ -1,5 +1,7 @@
 import test_tabs { BrowserTab, css, wait }
-import ./helpers { clock_of, figures, hold_between, lose_monday, slider, start_day, what_shows }
+import ./helpers {
+  clock_of, figures, hold_between, lose_monday, slider, start_day, take_over_button, what_shows,
+}
 
 with test_tabs
 
@@ -115,7 +117,7 @@ test "each way of moving stops the playing" {
   expect clock_of(tab) == time and tab.is_visible("Play")
 }
 
-test "playing stops by itself at the day's end, and stays there" {
+test "playing stops by itself at the day's end, where nobody can play on or take over" {
   tab = watch_a_short_monday()
   tab.set_frame_rate(each(5, 20))
   tab.click("Play")
@@ -123,6 +125,7 @@ test "playing stops by itself at the day's end, and stays there" {
   for _ in 0..2 {
     expect tab.value(slider) == "341" and clock_of(tab) == "11:50"
     expect tab.is_visible("Play") and tab.is_visible("The day is over.")
+    expect tab.is_disabled(take_over_button)
     tab.press("space")
     wait(1s)
   }

@@ -1,0 +1,154 @@
+// Taking over a replay, and the practice that follows.
+import test_tabs { BrowserTab, css, wait }
+import ./helpers {
+  clock_of, figures, finish_day, first_moment, hold_between, hold_button, hold_space, lose_monday,
+  slider, start_day, take_over_at, take_over_button, wait_until, what_shows, win_monday,
+}
+
+with test_tabs
+
+fn count_of(tab: BrowserTab) -> List<Text> { tab.texts(css(".count-in")) }
+
+test "the office stands still for a count of three, and a hold can carry on unbroken" {
+  set_time_limit(120s)
+  tab = lose_monday()
+  tab.click("Watch the replay")
+  tab.click(first_moment())
+  tab.click(take_over_button)
+  expect tab.is_focused(hold_button) and tab.texts(css(".mode")) == ["Practice"]
+  flight = css(".flight:first-of-type")
+  place = tab.attribute(flight, "transform")
+  tab.set_frame_rate(50)
+  wait(70ms)
+  for count in ["3", "2", "1"] {
+    if count == "2" { tab.key_up("space") } else { tab.key_down("space") }
+    for time in [900ms, 100ms] {
+      expect count_of(tab) == [count] and tab.attribute(flight, "transform") == place
+      expect clock_of(tab) == "9:40" and figures(tab) == ["4", "1.1 s", "0"]
+      wait(time)
+    }
+  }
+
+  expect count_of(tab).is_empty() and tab.texts(css(".mode")) == ["Practice"]
+  tab.set_frame_rate(20)
+  wait_until(tab, "10:00")
+  tab.key_up("space")
+  finish_day(tab)
+  expect tab.texts(css(".met b")) == ["0 late", "6", "3.1 s"]
+
+  tab.click("Watch the replay")
+  expect tab.texts(css(".moments li"))
+    == ["10:00 Letting go delivered 4 messages, and set off nobody."]
+  tab.press_in(slider, "end")
+  expect clock_of(tab) == "11:30" and tab.count(css("nav .lit")) == 0
+  tab.reload()
+  expect tab.count(css("nav .lit")) == 0 and tab.is_visible("Start Monday")
+}
+
+test "taking over and touching nothing gives the same day, with the same tree" {
+  set_time_limit(120s)
+  tab = lose_monday()
+  tab.click("Show as an outline")
+  tree = tab.texts(css(".thread"))
+  take_over_at(tab, 80)
+  finish_day(tab)
+  tab.click("Show as an outline")
+  expect tab.texts(css(".goals b")) == ["not ended", "105", "1.1 s"]
+  expect tab.texts(css(".thread")) == tree
+}
+
+test "mail can be saved by taking over before it's due, and stays late after" {
+  (tick, goals, stars) = each((120, "0 late, 6, 3.1 s", 3), (150, "1 late, 6, 4.6 s", 0))
+  tab = start_day("Monday")
+  hold_between(tab, "9:29", "10:20")
+  finish_day(tab)
+  take_over_at(tab, tick)
+  finish_day(tab)
+  expect tab.texts(css(".goals b")).join(", ") == goals and tab.count(css(".met")) == stars
+  expect tab.count(css("nav .lit")) == 0
+}
+
+test "the next tick is paused only if the button is down as the count ends" {
+  (time, paused) = each((2990ms, "0.0 s"), (3010ms, "0.1 s"))
+  tab = start_day("Monday")
+  win_monday(tab)
+  take_over_at(tab, 0)
+  hold_space(tab, time)
+  wait(1s)
+  expect figures(tab)[1] == paused
+}
+
+test "a key that's still down from the replay counts for nothing until it's pressed afresh" {
+  key = each("enter", "space")
+  tab = start_day("Monday")
+  win_monday(tab)
+  tab.click("Watch the replay")
+  tab.focus(take_over_button)
+  tab.key_down(key)
+  if key == "space" { tab.click(take_over_button) }
+  for _ in 0..4 {
+    tab.key_repeat(key)
+    wait(1100ms)
+  }
+
+  expect clock_of(tab) == "9:14" and figures(tab)[1] == "0.0 s"
+  tab.key_up(key)
+  tab.key_down(key)
+  tab.key_repeat(key)
+  wait(1s)
+  expect figures(tab)[1] == "1.0 s"
+}
+
+test "R returns to the takeover, and playing the day again leaves practice" {
+  set_time_limit(120s)
+  tab = lose_monday()
+  take_over_at(tab, 80)
+  wait_until(tab, "11:00")
+  tab.press("r")
+  expect count_of(tab) == ["3"] and clock_of(tab) == "9:40" and figures(tab) == ["4", "1.1 s", "0"]
+  finish_day(tab)
+
+  tab.click("Play Monday again")
+  expect clock_of(tab) == "9:00" and tab.count(css(".count-in, .mode")) == 0
+  wait(60ms)
+  hold_between(tab, "9:30", "10:00")
+  finish_day(tab)
+  expect tab.stored(:local, "records") == `{"stars":{"monday":3}}`
+}
+
+test "a practice day can be taken over in turn, and starting over goes to the latest takeover" {
+  set_time_limit(120s)
+  tab = start_day("Monday")
+  win_monday(tab)
+  for (tick, time) in [(200, "10:40"), (240, "11:00"), (120, "10:00")] {
+    take_over_at(tab, tick)
+    at_first = what_shows(tab)
+
+    // Once in the count-in, and once after it.
+    for delay in [2s, 4s] {
+      wait(delay)
+      expect tab.texts(css(".restart")) == ["Back to {time}"]
+      tab.click("Start over from the takeover at {time}")
+      expect count_of(tab) == ["3"] and clock_of(tab) == time and what_shows(tab) == at_first
+    }
+
+    finish_day(tab)
+  }
+}
+
+test "a takeover at 9:00 is practice too, until a day is picked" {
+  tab = lose_monday()
+  take_over_at(tab, 0)
+  wait(3010ms)
+  win_monday(tab)
+  expect tab.count(css(".met")) == 3 and tab.count(css("nav .lit")) == 0
+
+  take_over_at(tab, 100)
+  tab.click("Monday")
+  wait(4s)
+  expect tab.count(css(".count-in, .mode")) == 0 and tab.is_disabled("Start the day over")
+  tab.click("Start Monday")
+  wait(60ms)
+  win_monday(tab)
+  expect tab.count(css("nav .lit")) == 3
+}
