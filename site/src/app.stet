@@ -40,7 +40,7 @@ view Page() {
   >
     <Header/>
     match game.phase {
-      :report => <Report day={game.day} office={game.office}/>
+      :report => <Report day={game.day} office={game.office} is_practice={game.is_practice}/>
       :replay => if playback.watched is some(watched) { <ReplayScreen replay={watched}/> }
       else => <Game/>
     }

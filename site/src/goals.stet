@@ -5,13 +5,17 @@ import ./score { Goal, Score }
 import ./week { Day }
 
 // Without a score, this only lists the goals.
-pub view Goals(day: Day, score: Score? = none) {
+pub view Goals(day: Day, score: Score? = none, is_practice: Bool = false) {
   <ul class="goals" aria-label="Goals">
     for goal in Goal.all {
       is_met = score?.meets(goal, day) else false
       <li class.met={is_met}>
         <Star is_lit={is_met}/>
-        if is_met { <span class="sr-only">"Earned: "</span> }
+        if is_met {
+          <span class="sr-only">
+            if is_practice { "Met: " } else { "Earned: " }
+          </span>
+        }
         <span>{describe(goal, day)}</span>
         if score is some(actual) { <b>{outcome(goal, actual)}</b> }
       </li>

@@ -35,6 +35,12 @@ test "the office stands still for a count of three, and a hold can carry on unbr
   tab.key_up("space")
   finish_day(tab)
   expect tab.texts(css(".met b")) == ["0 late", "6", "3.1 s"]
+  expect tab.texts(css(".story p")) == [
+    "The thread died at 11:28, after 6 replies.",
+    "Practice. This would have earned three stars.",
+  ]
+  expect not tab.screen().contains("microwave") and not tab.screen().contains("Earned")
+  expect tab.texts(css(".buttons button")) == ["Play Monday again", "Watch the replay"]
 
   tab.click("Watch the replay")
   expect tab.texts(css(".moments li"))
@@ -58,13 +64,15 @@ test "taking over and touching nothing gives the same day, with the same tree" {
 }
 
 test "mail can be saved by taking over before it's due, and stays late after" {
-  (tick, goals, stars) = each((120, "0 late, 6, 3.1 s", 3), (150, "1 late, 6, 4.6 s", 0))
+  (tick, goals, stars, words) =
+    each((120, "0 late, 6, 3.1 s", 3, "three"), (150, "1 late, 6, 4.6 s", 0, "no"))
   tab = start_day("Monday")
   hold_between(tab, "9:29", "10:20")
   finish_day(tab)
   take_over_at(tab, tick)
   finish_day(tab)
   expect tab.texts(css(".goals b")).join(", ") == goals and tab.count(css(".met")) == stars
+  expect tab.texts(css(".practice")) == ["Practice. This would have earned {words} stars."]
   expect tab.count(css("nav .lit")) == 0
 }
 
@@ -114,6 +122,7 @@ test "R returns to the takeover, and playing the day again leaves practice" {
   hold_between(tab, "9:30", "10:00")
   finish_day(tab)
   expect tab.stored(:local, "records") == `{"stars":{"monday":3}}`
+  expect tab.is_visible("On to Tuesday") and not tab.screen().contains("Practice")
 }
 
 test "a practice day can be taken over in turn, and starting over goes to the latest takeover" {

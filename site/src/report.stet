@@ -11,9 +11,11 @@ import ./score { Score }
 import ./thread { Thread }
 import ./week { Day }
 
-pub view Report(day: Day, office: Office) {
+const star_counts: List<Text> = ["no stars", "one star", "two stars", "three stars"]
+
+pub view Report(day: Day, office: Office, is_practice: Bool) {
   <main class="report">
-    <Verdict day={day} office={office}/>
+    <Verdict day={day} office={office} is_practice={is_practice}/>
     <Details office={office}/>
   </main>
 }
@@ -55,18 +57,23 @@ view Details(office: Office) {
   </section>
 }
 
-view Verdict(day: Day, office: Office) {
+view Verdict(day: Day, office: Office, is_practice: Bool) {
   score = Score(office)
 
   <section class="verdict sheet" class.won={score.is_won()}>
     <div class="story">
       // The focus comes here and not to a button, which a late press of the space bar would click.
       <h2 tabindex="-1" autofocus>{outcome_of(office).headline}</h2>
-      <p>{summary(day, office, score)}</p>
+      <p>{summary(day, office, score, is_practice: is_practice)}</p>
+      if is_practice {
+        <p class="practice">
+          <b>"Practice. "</b>"This would have earned {star_counts[score.stars(day)]}."
+        </p>
+      }
     </div>
-    <Goals day={day} score={score}/>
+    <Goals day={day} score={score} is_practice={is_practice}/>
     <div class="buttons">
-      next = if score.is_won() { day.next() } else { none }
+      next = if score.is_won() and not is_practice { day.next() } else { none }
       if next is some(tomorrow) {
         <button class="primary" on.click={game.choose(tomorrow)}>"On to {tomorrow.title}"</button>
       }
@@ -76,10 +83,11 @@ view Verdict(day: Day, office: Office) {
   </section>
 }
 
-fn summary(day: Day, office: Office, score: Score) -> Text {
+fn summary(day: Day, office: Office, score: Score, is_practice: Bool = false) -> Text {
   replies = score.replies.with_noun("reply", "replies")
   late = score.late.with_noun("urgent message was", "urgent messages were")
   (story, advice) = match outcome_of(office) {
+    :won if is_practice => return obituary(office, replies)
     :won => return "{obituary(office, replies)} {day.epilogue()}"
     :late => return "{obituary(office, replies)} But {late} late."
     :still_replying => ("The thread outlasted the day, with {replies}.", how_to_hold(office))
