@@ -13,6 +13,7 @@ import ./stage { Stage }
 import ./office
 import ./button
 import ./saved
+import ./solutions
 
 // A day in play can't move on without asking the button, and only the keys and HoldButton press it.
 claim never uses office.Office.tick except [
@@ -21,6 +22,7 @@ claim never uses office.Office.tick except [
   game.preview_of,
   office.left_alone,
   replay.Replay.new,
+  solutions.example,
 ]
 
 claim never uses button.Button.pauses_next_tick except [game.play_tick]

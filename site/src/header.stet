@@ -5,6 +5,7 @@ import widgets/tooltips { Tooltips }
 import ./clock { time_of_day }
 import ./game
 import ./goals { Star }
+import ./playback
 import ./saved
 import ./week { Day }
 
@@ -37,7 +38,9 @@ pub view Header() {
     <div class="title">
       <h1>"Please Stop Replying All"</h1>
       if game.phase == :replay {
-        <p class="mode">"Replay"</p>
+        <p class="mode">
+          if playback.is_example { "Example" } else { "Replay" }
+        </p>
       } else if game.is_practice {
         <p class="mode">"Practice"</p>
       }

@@ -5,6 +5,7 @@ import ./office { Office }
 import ./replay { Replay }
 
 pub var watched: Replay? = none
+pub var is_example = false
 pub var tick = 0
 
 // How far the screen is between this tick and the next. A stopped replay is exactly on its tick.
@@ -14,8 +15,9 @@ pub var is_playing = false
 pub live last_tick = @watched?.last_tick() else 0
 pub live is_at_end = @tick == @last_tick
 
-pub fn watch(day: Office) {
+pub fn watch(day: Office, as_example: Bool = false) {
   @watched = Replay(day)
+  @is_example = as_example
   stop_at(0)
   game.show_replay()
 }

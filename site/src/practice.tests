@@ -73,6 +73,7 @@ test "mail can be saved by taking over before it's due, and stays late after" {
   finish_day(tab)
   expect tab.texts(css(".goals b")).join(", ") == goals and tab.count(css(".met")) == stars
   expect tab.texts(css(".practice")) == ["Practice. This would have earned {words} stars."]
+  expect tab.is_visible("Show me how") == (stars < 3)
   expect tab.count(css("nav .lit")) == 0
 }
 

@@ -8,6 +8,7 @@ import ./office { Office, left_alone }
 import ./outcome { outcome_of, time_of_death }
 import ./playback
 import ./score { Score }
+import ./solutions
 import ./thread { Thread }
 import ./week { Day }
 
@@ -79,6 +80,11 @@ view Verdict(day: Day, office: Office, is_practice: Bool) {
       }
       <button class.primary={next is none} on.click={game.start()}>"Play {day.title} again"</button>
       <button on.click={playback.watch(office)}>"Watch the replay"</button>
+      if score.stars(day) < 3 {
+        <button on.click={playback.watch(solutions.example(day), as_example: true)}>
+          "Show me how"
+        </button>
+      }
     </div>
   </section>
 }

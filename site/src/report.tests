@@ -9,6 +9,7 @@ test "a good Monday earns three stars, and leads on to Tuesday" {
   win_monday(tab)
   expect tab.is_visible("The thread died at 11:35, after 6 replies. The mug was in the microwave.")
   expect tab.texts(css(".goals b")) == ["0 late", "6", "4.5 s"] and tab.count(css(".met")) == 3
+  expect not tab.is_visible("Show me how")
   tab.click("On to Tuesday")
   expect tab.is_focused("Start Tuesday") and tab.is_visible("Do it with at most 12 replies")
 }
@@ -21,7 +22,7 @@ test "a heavy hand loses the third star" {
   hold_space(tab, 4s)
   wait(2s)
   expect tab.texts(css(".met b")) == ["0 late", "6"]
-  expect tab.texts(css(".goals b"))[2] == "8.0 s"
+  expect tab.texts(css(".goals b"))[2] == "8.0 s" and tab.is_visible("Show me how")
 }
 
 test "ending the thread doesn't win if the payroll was late" {
@@ -35,7 +36,8 @@ test "ending the thread doesn't win if the payroll was late" {
   wait(1s)
   expect tab.is_visible("The thread died at 11:35, after 6 replies. But 1 urgent message was late.")
   expect tab.count(css(".met")) == 0
-  expect tab.texts(css(".buttons button")) == ["Play Monday again", "Watch the replay"]
+  expect tab.texts(css(".buttons button"))
+    == ["Play Monday again", "Watch the replay", "Show me how"]
 }
 
 test "a day that's left alone is lost, and can be played again from the start" {

@@ -1,6 +1,7 @@
-// A way to earn every star on each day. The page doesn't use these: they're the evidence for the
-// claim that the game can be won. After retuning a day, get new ones from `play_carefully` in
+// A way to earn every star on each day. "Show me how" plays these, and they're the evidence for
+// the claim that the game can be won. After retuning a day, get new ones from `play_carefully` in
 // players.tests, with `history.pauses`.
+import ./clock { ticks_per_second }
 import ./history { Pause }
 import ./office { Office }
 import ./score { Score }
@@ -18,17 +19,34 @@ pub fn solution(day: Day) -> List<Pause> {
   spans.map(((from, to)) => Pause { from, to })
 }
 
-fn stars_for(day: Day, pauses: [Pause]) -> Int {
+// Returns the office at the end of the day that the solution plays.
+pub fn example(day: Day) -> Office {
+  pauses = solution(day)
   var office = Office(day.plan())
   while office.ending is none {
     office.tick(pauses.any(pause => pause.from <= office.post.now < pause.to))
   }
 
-  Score(office).stars(day)
+  office
+}
+
+// Whether each hold lasts at least 0.3 s, and comes at least that long after the one before.
+fn suits_a_human_hand(office: Office) -> Bool {
+  var free_since = 0
+  for pause in history.pauses(office.holds) {
+    shortest = min(pause.from - free_since, pause.to - pause.from)
+    if 10 * shortest < 3 * ticks_per_second { return false }
+    free_since = pause.to
+  }
+
+  true
 }
 
 // The compiler plays these days, since they're too long for the prover to follow.
-const solved_days = Day.all.filter(day => stars_for(day, solution(day)) == 3)
+const solved_days = Day.all.filter(day => {
+  office = example(day)
+  Score(office).stars(day) == 3 and suits_a_human_hand(office)
+})
 
 pub proof fn every_day_can_earn_three_stars() {
   claim every day: Day { solved_days.has(day) }
