@@ -1,5 +1,5 @@
 // Taking over a replay, and the practice that follows.
-import test_tabs { BrowserTab, css, wait }
+import test_tabs { BrowserTab, css, open_blank_tab, wait }
 import ./helpers {
   clock_of, figures, finish_day, first_moment, hold_between, hold_button, hold_space, lose_monday,
   slider, start_day, take_over_at, take_over_button, wait_until, what_shows, win_monday,
@@ -161,4 +161,27 @@ test "a takeover at 9:00 is practice too, until a day is picked" {
   wait(60ms)
   win_monday(tab)
   expect tab.count(css("nav .lit")) == 3
+}
+
+test "a finger can drag the slider, take over, and hold through the count-in" {
+  set_time_limit(120s)
+  tab = open_blank_tab()
+  tab.add_touch_screen()
+  tab.visit("/")
+  tab.resize(320, 568)
+  tab.tap("Start Monday")
+  finish_day(tab)
+  tab.tap("Watch the replay")
+  tab.finger_down(slider, 8.0, 16.0)
+  tab.finger_move(slider, tab.bounding_box(slider).width / 2.0, 16.0)
+  expect clock_of(tab) == "13:00"
+  tab.finger_up()
+
+  // It's where "Watch the replay" was, so with no time between them this would be a double tap.
+  wait(1s)
+  tab.tap(take_over_button)
+  tab.finger_down(hold_button, 20.0, 20.0)
+  wait(4010ms)
+  tab.finger_up()
+  expect clock_of(tab) == "13:10" and figures(tab)[1] == "1.1 s"
 }

@@ -10,11 +10,18 @@ button { height: 2.5rem; font-weight: 700; touch-action: manipulation }
 /* On a small screen the floor leaves room for the controls, and the page scrolls to the rest. */
 @media (width < 56rem) and (orientation: portrait) {
   .replay { grid-template: auto / minmax(0, 1fr); gap: 0.4rem; height: auto }
-  .replay :global(.floor) { max-height: max(100dvh - 23.5rem, 11rem) }
+  .replay :global(.floor) { max-height: max(100dvh - 22.8rem, 11rem) }
+  .replay :global(.stage .coach) { min-height: 0 }
+  input { height: 1.75rem }
+  button { height: 2.25rem }
 }
 
 @media (height < 42rem) and (orientation: landscape) {
   .replay { align-items: start; height: auto }
-  .replay :global(.floor) { height: max(100dvh - 15.5rem, min(100dvh - 7rem, 18rem)) }
+  .replay :global(.floor) { height: max(100dvh - 15.5rem, min(100dvh - 8rem, 18rem)) }
   .replay :global(.feed) { flex: none; height: 14rem }
+}
+
+@media (height < 24rem) and (orientation: landscape) {
+  .replay :global(.floor) { height: calc(100dvh - 6rem) }
 }

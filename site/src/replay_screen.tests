@@ -139,3 +139,34 @@ test "picking a day or reloading leaves the replay, and nothing of it is stored"
   expect tab.is_visible("Start Tuesday") and tab.count(css(".mode, .replay")) == 0
   expect tab.stored_keys(:local).sorted() == ["is_muted", "records"]
 }
+
+test "a mouse stops the playing as it takes the slider, and the office follows the drag" {
+  set_time_limit(120s)
+  tab = watch_a_short_monday()
+  width = tab.bounding_box(slider).width
+  tab.click("Play")
+  tab.point_at(slider, 5.0, 16.0)
+  tab.pointer_down()
+  wait(1s)
+  expect clock_of(tab) == "9:00" and tab.is_visible("Play")
+  tab.point_at(slider, width / 2.0, 16.0)
+  expect clock_of(tab) == "10:25" and figures(tab) == ["4", "3.0 s", "0"]
+  tab.pointer_up()
+}
+
+test "the keys still work once the day's end has disabled the button that had the focus" {
+  set_time_limit(120s)
+  tab = watch_a_short_monday()
+  tab.point_at(slider, tab.bounding_box(slider).width - 20.0, 16.0)
+  tab.pointer_down()
+  tab.pointer_up()
+  tab.press_in(take_over_button, "space")
+  wait(2s)
+  tab.press("left")
+  expect tab.value(slider) == "339" and tab.is_enabled(take_over_button)
+}
+
+test "random clicks and keys in a replay never break the page" {
+  set_time_limit(120s)
+  watch_a_short_monday().run_random_steps(40)
+}

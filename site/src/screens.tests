@@ -1,6 +1,6 @@
 // Nobody can scroll while they hold, so all that a player needs has to show at once.
 import test_tabs { BoundingBox, BrowserTab, css, wait }
-import ./helpers { start_day, wait_until }
+import ./helpers { finish_day, slider, start_day, take_over_at, take_over_button, wait_until }
 import ./week { Day }
 
 with test_tabs
@@ -79,4 +79,82 @@ test "the game fits larger screens too" {
   }
 
   expect_game_fits(tab, 768, 1024)
+}
+
+test "practice fits as play does, and says what it is, in the count-in and after it" {
+  set_time_limit(300s)
+  tab = start_day("Friday")
+  finish_day(tab)
+  take_over_at(tab, 540)
+  tab.set_frame_rate(5)
+  tab.key_down("space")
+  for _ in 0..2 {
+    for (width, height) in [
+      (320, 568), (667, 320), (375, 660), (667, 384), (800, 384), (1120, 660),
+    ] {
+      expect_game_fits(tab, width, height)
+      expect is_inside(
+        tab.bounding_box(css(".mode", text: "Practice")),
+        tab.bounding_box(css("header")),
+      )
+      expect not tab.overflows_horizontally(css("html"))
+    }
+
+    wait(14s)
+  }
+}
+
+fn expect_replay_fits(tab: BrowserTab, width: Int, height: Int) {
+  tab.resize(width, height)
+  screen = BoundingBox { x: 0.0, y: 0.0, width: F64(width), height: F64(height) }
+  targets: List<Text> = [css(".floor"), slider, "Play", take_over_button, css(".mode")]
+  parts = targets.map(target => tab.bounding_box(target))
+  for index, part in parts {
+    expect is_inside(part, screen) and not parts[..index].any(other => other.overlaps(part))
+  }
+
+  expect tab.bounding_boxes(css(".floor .desk")).all(box => is_inside(box, parts[0]))
+  expect tab.bounding_box(css(".floor .maud .name")).height >= 6.5
+  expect not tab.overflows_horizontally(css("html"))
+
+  // The rest may have to be scrolled to, but none of it gives way.
+  rest = tab.bounding_boxes(css(".timeline, .queue, .moments, .feed"))
+  expect rest.size == 4 and rest.all(box => box.height >= 60.0)
+}
+
+test "the smallest phones show an example's whole floor and its controls, also after a moment" {
+  set_time_limit(300s)
+  day = each(Day.tuesday, Day.friday)
+  tab = start_day(day.title)
+  finish_day(tab)
+  for (width, height) in [(320, 568), (667, 320)] {
+    tab.resize(width, height)
+    tab.scroll_by(css("html"), 0, 150)
+    tab.click("Show me how")
+    expect tab.count(css(".floor .desk")) == day.plan().seats.size
+    expect_replay_fits(tab, width, height)
+    tab.click(css(".moments li:last-child button"))
+    expect_replay_fits(tab, width, height)
+    tab.click("Back to the report")
+  }
+}
+
+// Tuesday's floor is the tallest for its width, and Friday's has the smallest names.
+test "a replay fits larger screens too" {
+  set_time_limit(300s)
+  tab = start_day(each("Tuesday", "Friday"))
+  finish_day(tab)
+  tab.click("Watch the replay")
+  tab.type(slider, "900")
+  for width in [320, 375, 560] {
+    for height in [568, 704, 900] { expect_replay_fits(tab, width, height) }
+  }
+
+  for width in [667, 896, 1280] {
+    for height in [320, 384, 480, 660] { expect_replay_fits(tab, width, height) }
+  }
+
+  for (width, height) in [(700, 710), (768, 1024), (700, 672), (1280, 672)] {
+    expect_replay_fits(tab, width, height)
+  }
 }
