@@ -14,6 +14,7 @@ import ./office
 import ./button
 import ./saved
 import ./solutions
+import ./sound
 
 // A day in play can't move on without asking the button, and only the keys and HoldButton press it.
 claim never uses office.Office.tick except [
@@ -26,10 +27,15 @@ claim never uses office.Office.tick except [
 ]
 
 claim never uses button.Button.pauses_next_tick except [game.play_tick]
+claim never uses button.Button.forget_letting_go except [game.count_down]
 claim never uses button.Button.press except [press_key, HoldButton]
 
 // Nothing else writes to the browser's storage, where the stars are kept.
 claim never uses Storage.set except [saved.keep_best, saved.toggle_mute]
+
+// Stars are kept only as an ordinary day closes, and there's sound only in play.
+claim never uses saved.keep_best except [game.keep_stars]
+claim never uses sound.play except [game.play_cues]
 
 view Page() {
   <div

@@ -3,6 +3,7 @@ import ./button { Button, Grip }
 import ./clock
 import ./cues
 import ./office { Office }
+import ./replay { after_tick }
 import ./saved
 import ./score { Score }
 import ./sound
@@ -125,8 +126,8 @@ fn tick() {
     play_tick(edit @office, edit @button)
     play_cues()
     if @office.ending is none { return }
-    if not @is_practice { saved.keep_best(@day, @current_score.stars(@day)) }
     @phase = :closing
+    if not @is_practice { keep_stars() }
   }
 }
 
@@ -137,7 +138,15 @@ fn count_down() {
   @phase = :playing
 }
 
+fn keep_stars() {
+  proved require @phase == :closing and @takeover is none
+
+  saved.keep_best(@day, @current_score.stars(@day))
+}
+
 fn play_cues() {
+  proved require @phase == :playing
+
   for cue in cues.cues_of(@office) { sound.play(cue) }
 }
 
@@ -153,6 +162,9 @@ fn play_tick(edit played: Office, edit pause_button: Button) {
   claim if old played.ending is none {
     played.holds == old played.holds + [(old pause_button).is_held_throughout()]
   }
+
+  // This is the step that a replay is made of.
+  claim identical(played, after_tick(old played, (old pause_button).is_held_throughout()))
 
   played.tick(pause_button.pauses_next_tick())
 }
