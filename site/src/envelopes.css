@@ -10,6 +10,9 @@ text { font-size: 15px; font-weight: 700; text-anchor: middle }
 .ping circle { fill: none; stroke: var(--anger); stroke-width: 4; opacity: 0 }
 .ping text { fill: var(--pause); font-size: 19px; paint-order: stroke; stroke: #fff; stroke-width: 5 }
 
+/* With the clock stopped it can't rise, so it starts where it would end. */
+:global(.stopped) .ping text { translate: 0 -18px }
+
 .urgent { --outline: var(--urgent-ink); --tone: var(--urgent-ink) }
 .urgent.delivered { --tone: var(--good) }
 .urgent.pressing, .urgent.late { --tone: var(--anger) }
