@@ -2,7 +2,8 @@
 
 Maud has emailed the whole company about her missing mug. You run the mail server, and you have one
 button. Pause the mail at the right moments, so that the angry replies land in bundles and die out
-while the real work still gets through. Afterward you can read the thread's whole family tree.
+while the real work still gets through. Afterward you can read the thread's whole family tree,
+watch the day again, and take over from any moment to practise.
 
 It's a web page made of HTML and SVG, written in Stet. Stet's pages are experimental, and this one
 has been tried only in Chromium.
@@ -115,13 +116,20 @@ There's one exception throughout: if the thread outlasts the day, the server del
 - **At the thread's time of death some mug mail was delivered,** and none was sent or delivered
   later. That time is worked out only for a day that ended with nobody writing and no mail left.
   That the report prints it is only tested.
+- **The same pauses give the same office.** Two days on one floor plan are identical on every tick,
+  for as long as their pauses are the same. A replay has the offices that its day's pauses give from
+  9:00, and play and practice move on by the very same step. That the page shows the chosen tick,
+  and takes over from that one, is only tested.
+- **A replay's moments are in order of time,** with late mail first in a tie. Which are listed, and
+  what they say, is only tested.
 - **A tick of the office always ends, and never panics.** That isn't proved of any other code, and
   the other claims are about calls that return.
 
-**Each of the five days can be won with three stars.** The compiler shows that by playing the pauses
-in solutions.stet, so a day that's retuned may need new ones.
+**Each of the five days can be won with three stars,** and its example does that with no hold, or
+gap between holds, under 0.3 s. The compiler shows that by playing the pauses in solutions.stet, so
+a day that's retuned may need new ones.
 
-Four proofs reach into the page. No claim says what's drawn, so each stops short of the screen.
+Five proofs reach into the page. No claim says what's drawn, so each stops short of the screen.
 
 - **The button alone decides which ticks are paused.** A tick of play is paused exactly when the
   button is down and hasn't come up since the tick before. It's down while any key or pointer grips
@@ -137,6 +145,9 @@ Four proofs reach into the page. No claim says what's drawn, so each stops short
 - **Recording a day's stars keeps the best,** and never lowers any day's. Only `keep_best` and
   `toggle_mute` in saved.stet write to storage. That those two lines do nothing else, and that the
   page passes the stars that were earned, is only tested. Records that can't be read count as none.
+- **No stars are saved in a replay or in practice,** and no sound is started except during play.
+  That a day stays practice from its takeover until it's left is only tested. This too relies on the
+  model of a page's vars.
 
 ## What's checked as it runs
 
@@ -158,9 +169,16 @@ page is built.
   click doesn't hold it, each day played to three stars, the figures and drawings, the saved stars
   in one tab and in two, and the fit on small screens. The tests check when sounds are due, but not
   how they sound.
-- Everything under "What the screen shows", with one machine's fonts.
+- That the moments agree with the finished day's records, and that a day which is taken over three
+  times equals one played from 9:00, both for generated pauses.
+- The replay's controls and the count-in, by keys, a mouse and a finger, and the practice report.
+- Everything under "What the screen shows", with one machine's fonts, except that ripples and fades
+  stop with the clock.
 - That held mail never covers anyone's dots, that urgent mail which can still be on time is always
   listed and readable, and that each tree can be read by keyboard, and its outline on a phone.
+
+The slider's speed was only measured by hand. A replay keeps the office of every tick, so on Friday
+left alone it takes about 0.1 s to open, and a move of the slider then costs about a frame of play.
 
 ## The code
 
@@ -171,14 +189,17 @@ It's all in site/src, where a file's tests and styles are beside it.
 | The rules | clock, message, post, people, worker, plan, office, score, button, records |
 | The five days and their words | week, floor_plans, solutions, script |
 | What's worked out for showing | geometry, traffic, history, family, coach, outcome, cues, looks |
-| The page's state | game, saved, sound |
+| What's worked out for replays | replay, moments |
+| The page's state | game, playback, saved, sound |
 | The views of play | app, header, briefing, goals, stage, floor, desk, face, envelopes, shouts, timeline, feed, hold_button |
-| The views afterward | report, thread, tree_picture, outline, deliveries |
+| The views afterward | report, thread, tree_picture, outline, deliveries, replay_screen, moment_list |
 
 The page uses Stet's look, icons, tabs, tooltips, shortcuts, zoomable, tree_view and data_table.
-Three parts that might have fitted are left out:
+These parts that might have fitted are left out:
 
 - **dialog.** The briefing sits beside a live preview of the storm, which a modal dialog would cover.
-- **shortcuts, for the space bar.** It reports a press, and the pause needs the release too.
+- **shortcuts, for the space bar.** It reports a press, and the pause needs the release too. A
+  replay's Space, Left and Right are read beside it, and its slider is the browser's own, since
+  **range_slider** is for two thumbs.
 - **tree_view, for the family tree's picture.** It draws nested rows, and the picture needs an axis
   of time. It does draw each tree's outline, which is the way to read a thread by keyboard.
