@@ -70,6 +70,26 @@ practising never change your saved stars.
 - **"Show me how"** is in each report with fewer than three stars. It replays a fixed three-star
   day, with no hold, or gap between holds, under 0.3 s. That can be taken over too.
 
+## Hiding Auto-reply
+
+Two rules always hold. No message that a person wrote is ever hidden. The box changes only what the
+tree shows, and never a figure, a star or a replay.
+
+- **On days with Auto-reply, each tree has a box, "Hide Auto-reply".** It takes Auto-reply's messages
+  out of the picture and the outline, and says how many, as in "4 hidden". The rows that are left
+  keep their order and close up. The picture's spoken label counts the messages that show.
+- **A message of Auto-reply's that someone answered stays,** and the words by the box say so. Every
+  reply in a tree has exactly one parent, the message that it answers. Without that message, a
+  person's reply would have no parent, or would hang from mail that they didn't answer.
+- If the chosen message gets hidden, or a tree would open at a hidden one, the one that it answered
+  is chosen instead. Unticking brings everything back, and leaves the choice alone.
+- The report's figures and the reader count the whole thread. So do a face's mood and ring, and a
+  line's thickness.
+- The box starts unticked, and stays as it's left until the page is reloaded.
+
+**An open question for the owner:** should the answered ones go too? On Friday left alone, 27 are
+hidden and 39 stay. Hiding those would mean giving up the rule about parents while the box is ticked.
+
 ## What the screen shows
 
 - The preview says how many replies the whole day has if nobody steps in. With reduced motion it's a
@@ -81,8 +101,10 @@ practising never change your saved stars.
   here" at once, and the rest may scroll. Choosing a moment scrolls back up to the floor.
 - The header says "Practice", "Replay" or "Example", in place of the title if there isn't room.
 - In a stopped replay or a count-in, nothing on the floor moves, ripples or fades.
+- The count-in's digit stands beside the button, clear of the whole floor.
 - A held urgent letter leaves names, dots and piles clear, and no shout covers a rug's label.
 - The timeline's key shows wherever the timeline does, and explains its colors and its faces.
+- The hours under the timeline are at least 8 pixels apart, so a narrow one labels every other hour.
 - The hours above a tree are whole and at least 10 pixels high when it's first shown, so a narrow
   tree may label fewer of them.
 - Where a report says to hold until the red bundles turn blue, on a day with Auto-reply, it adds
