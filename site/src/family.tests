@@ -1,3 +1,4 @@
+import ./hiding
 import ./players { Hold, play_holds, play_rhythm }
 import ./week { Day }
 
@@ -30,8 +31,7 @@ test "the counts agree with each message's ancestry" (day: Day, rhythm: List<u8>
 // A reply's line goes up or down from its parent to its own row, and then along that row.
 data Link { parent: Size, from: Int, to: Int, parent_row: Int, row: Int }
 
-fn links_of(post: Post) -> List<Link> {
-  nodes = tree_of(post)
+fn links_of(post: Post, nodes: [Node]) -> List<Link> {
   rows = Map.of(nodes, node => (node.id, node.row))
   nodes.filter_map(node => {
     parent = try node.parent
@@ -41,7 +41,16 @@ fn links_of(post: Post) -> List<Link> {
 }
 
 test "no two messages touch, and no line crosses another" (day: Day, rhythm: List<u8>) {
-  links = links_of(play_rhythm(day, rhythm).post)
+  post = play_rhythm(day, rhythm).post
+  expect_no_crossings(links_of(post, tree_of(post)))
+}
+
+test "nor do they once Auto-reply is hidden and the rows close up" (rhythm: List<u8>) {
+  office = play_rhythm(each(Day.thursday, Day.friday), rhythm)
+  expect_no_crossings(links_of(office.post, hiding.tree_of(office)))
+}
+
+fn expect_no_crossings(links: [Link]) {
   for index, link in links {
     (low, high) = (min(link.row, link.parent_row), max(link.row, link.parent_row))
     for other_index, other in links {
