@@ -25,6 +25,8 @@ pub data Plan { columns: Int, seats: List<Seat>, rugs: List<Rug>, errands: List<
 
 fn has_seat(seats: [Seat], person: Person) -> Bool { seats.any(seat => seat.person == person) }
 
+pub fn Plan.has_auto_reply(self) -> Bool { has_seat(@seats, :robot) }
+
 pub fn Plan.rows(self) -> Int { Int(@seats.size).ceil_div(@columns) }
 
 pub fn Plan.name_at(self, desk: Size) -> Str { @seats[desk].person.title }

@@ -108,8 +108,7 @@ fn summary(day: Day, office: Office, score: Score, is_practice: Bool = false) ->
 
 fn how_to_hold(office: Office) -> Text {
   advice = "Hold while people type, and keep holding until the red bundles turn blue."
-  has_auto_reply = office.plan.seats.any(seat => seat.person == :robot)
-  if has_auto_reply { "{advice} Auto-reply's never does." } else { advice }
+  if office.plan.has_auto_reply() { "{advice} Auto-reply's never does." } else { advice }
 }
 
 fn obituary(office: Office, replies: Str) -> Text {

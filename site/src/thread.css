@@ -1,4 +1,11 @@
-label { width: fit-content; margin-bottom: 0.6rem }
+.options { display: flex; flex-wrap: wrap; align-items: center; gap: 0 1.2rem; margin-block: -0.3rem 0.3rem }
+label { padding-block: 0.3rem }
+.hiding { display: flex; align-items: center; gap: 0.6rem }
+.hidden-count, .exception { color: var(--muted-foreground); font-size: 0.85rem }
+
+/* It keeps its room while it's empty, so that the box doesn't wrap away from the finger that ticks it. */
+.hidden-count { min-width: 9ch; white-space: nowrap }
+
 .thread { display: grid; grid-template-columns: minmax(0, 1fr) 19rem; gap: 1.2rem }
 .muted { margin-top: 0.4rem; font-size: 0.85rem }
 

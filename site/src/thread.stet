@@ -2,18 +2,44 @@
 import extra/zoomable { Zoomable }
 import ./family { Node }
 import ./feed { Letter }
+import ./hiding
 import ./office { Office }
 import ./outline { Outline }
 import ./tree_picture { TreePicture }
 
+// All trees share this, so it outlasts tabs, replays and days.
+var hides_auto_reply = false
+
 pub view Thread(office: Office) {
-  live nodes = family.tree_of(office.post)
-  var selected: Size = office.post.last_word()
+  live whole = family.tree_of(office.post)
+  live nodes = if @hides_auto_reply { hiding.tree_of(office) } else { @whole }
+  var selected = choice_for(office, office.post.last_word())
 
   // A face can only be picked with a pointer, so every tree offers its outline for the keys.
   var is_outline = false
 
-  <label><input type="checkbox" checked={edit @is_outline}/>"Show as an outline"</label>
+  fn set_hiding(is_ticked: Bool) {
+    @hides_auto_reply = is_ticked
+    @selected = choice_for(office, @selected)
+  }
+
+  <div class="options">
+    <label><input type="checkbox" checked={edit @is_outline}/>"Show as an outline"</label>
+    if office.plan.has_auto_reply() {
+      <div class="hiding">
+        <label>
+          <input type="checkbox" checked={@hides_auto_reply} on.change={set_hiding(checked)}/>
+          "Hide Auto-reply"
+        </label>
+        <span class="hidden-count" role="status">
+          if @hides_auto_reply { "{@whole.size - @nodes.size} hidden" }
+        </span>
+      </div>
+      if @hides_auto_reply and @nodes.any(node => hiding.is_auto_reply(office, node.id)) {
+        <p class="exception">"Auto-reply stays where someone answered it."</p>
+      }
+    }
+  </div>
   <div class="thread">
     if @is_outline {
       <Outline office={office} nodes={@nodes} selected={@selected} on.select={@selected = value}/>
@@ -24,6 +50,10 @@ pub view Thread(office: Office) {
       <Reader office={office} node={node}/>
     }
   </div>
+}
+
+fn choice_for(office: Office, id: Size) -> Size {
+  if @hides_auto_reply { hiding.nearest_shown(office, id) } else { id }
 }
 
 view Drawing(office: Office, nodes: [Node], selected: Size, on.select: Size) {

@@ -50,7 +50,7 @@ pub view TreePicture(office: Office, nodes: [Node], selected: Size, width: F64, 
   <svg
     viewBox="0 0 {width} {@scale.height}"
     role="img"
-    aria-label="A family tree of {nodes.size} messages"
+    aria-label="A family tree of {nodes.size.with_noun("message", "messages")}"
   >
     <Backdrop office={office} scale={@scale}/>
     for node in nodes {
