@@ -4,6 +4,10 @@
 .game { display: grid; grid-template: minmax(0, 1fr) / minmax(0, 1fr) min(21.5rem, 36vw); gap: 1rem; height: max(100dvh - 5.5rem, 17rem) }
 aside { display: flex; flex-direction: column; gap: 0.7rem; min-height: 0 }
 
+/* The count takes its room from the button's width, so it covers nothing, and the floor doesn't move as it ends. */
+.button-row { display: flex; flex: none; gap: 0.4rem }
+.count-in { display: grid; flex: 0 0 min(20%, 4.5rem); place-content: center; color: var(--pause); font-size: 4.5rem; font-weight: 800; line-height: 1 }
+
 /* Nobody can scroll while they hold. So a day in play has just the window's height, and the floor
    gets what the other parts leave. */
 .in-play { max-height: max(100dvh, 18rem) }

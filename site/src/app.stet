@@ -1,5 +1,6 @@
 // A game in which the player pauses an office's mail to break up a reply-all storm.
 import ./briefing { Briefing }
+import ./clock { ticks_per_second }
 import ./coach
 import ./feed { Feed, UrgentQueue }
 import ./game
@@ -75,12 +76,19 @@ view Game() {
       if game.phase == :briefing {
         <Briefing/>
       } else {
-        <HoldButton/>
+        <div class="button-row">
+          if @is_counting_in { <CountIn/> }
+          <HoldButton/>
+        </div>
         <UrgentQueue office={game.office}/>
         <Feed office={game.office}/>
       }
     </aside>
   </main>
+}
+
+view CountIn() {
+  <p class="count-in" role="status">{game.ticks_to_count.ceil_div(ticks_per_second)}</p>
 }
 
 // During play the space bar is the pause button, whatever has the focus.

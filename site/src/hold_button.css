@@ -1,10 +1,10 @@
 .hold {
   display: flex;
-  flex: none;
+  flex: 1;
   align-items: center;
   justify-content: center;
   gap: 0.8rem;
-  width: 100%;
+  min-width: 0;
   height: 6rem;
   margin-bottom: 7px;
   border-radius: 1.2rem;
@@ -19,6 +19,10 @@
 
 .hold[aria-pressed="true"] { background: #1b2f80; box-shadow: 0 1px 0 #101c50; translate: 0 6px }
 .hold :global(svg) { width: 2.3rem; height: 2.3rem; fill: currentColor }
+
+/* The count stands in for the icon, which leaves the words their room. */
+:global(.count-in) + .hold :global(svg) { display: none }
+:global(.count-in) + .hold span { text-align: center }
 
 span { display: grid; width: 11.5rem; min-width: 0; text-align: start }
 strong { font-size: 1.45rem; line-height: 1.2 }

@@ -1,6 +1,9 @@
 // Nobody can scroll while they hold, so all that a player needs has to show at once.
 import test_tabs { BoundingBox, BrowserTab, css, wait }
-import ./helpers { finish_day, slider, start_day, take_over_at, take_over_button, wait_until }
+import ./helpers {
+  finish_day, first_moment, hold_between, slider, start_day, take_over_at, take_over_button,
+  wait_until,
+}
 import ./week { Day }
 
 with test_tabs
@@ -101,6 +104,36 @@ test "practice fits as play does, and says what it is, in the count-in and after
     }
 
     wait(14s)
+  }
+}
+
+test "the count is large, covers nothing on the floor, and moves nothing but the button's edge" {
+  set_time_limit(120s)
+  tab = start_day("Friday")
+  hold_between(tab, "9:22", "9:40")
+  finish_day(tab)
+  tab.click("Watch the replay")
+  tab.click(first_moment())
+  tab.click(take_over_button)
+  for (width, height) in [(1280, 800), (320, 568), (667, 320)] {
+    tab.resize(width, height)
+    tab.press("r")
+    screen = BoundingBox { x: 0.0, y: 0.0, width: F64(width), height: F64(height) }
+    at_first = tab.bounding_boxes(css(".floor, .queue"))
+    expect tab.count(css(".pile")) > 0
+    wait(100ms)
+    for digit in ["3", "2", "1"] {
+      expect tab.texts(css(".count-in")) == [digit]
+      count = tab.bounding_box(css(".count-in"))
+      expect is_inside(count, screen) and count.width >= 40.0 and count.height >= 60.0
+      covered = css(".floor, .floor :is(.name, .slot, .pile), .figures, .coach, .queue, .hold")
+      expect not tab.bounding_boxes(covered).any(part => part.overlaps(count))
+      expect_game_fits(tab, width, height)
+      wait(1s)
+    }
+
+    expect tab.count(css(".count-in")) == 0
+    expect tab.bounding_boxes(css(".floor, .queue")) == at_first
   }
 }
 

@@ -19,9 +19,6 @@ dd { margin: 0; font-size: 1.25rem; font-weight: 700 }
 .bad dd, .bad dt { color: var(--anger) }
 .coach { flex: none; min-height: 1.5em; padding-inline: 1.2rem; font-size: 1.05rem; font-weight: 700; line-height: 1.5 }
 
-/* It has no background, since the player is reading the floor behind it. */
-.count-in { position: absolute; inset: 0; display: grid; place-content: center; color: var(--pause); font-size: min(30cqw, 30dvh); font-weight: 800; line-height: 1; text-shadow: 0 0 0.08em #fff, 0 0 0.08em #fff; opacity: 0.8 }
-
 .stamp {
   position: absolute;
   top: 50%;

@@ -1,5 +1,5 @@
 // The office, with the day's figures above it and its timeline below.
-import ./clock { in_seconds, ticks_per_second, time_of_day }
+import ./clock { in_seconds, time_of_day }
 import ./floor { Floor }
 import ./game
 import ./office { Office, left_alone }
@@ -24,7 +24,6 @@ pub view Stage(
     <Figures office={office}/>
     <div class="picture">
       <Floor office={office} tick_fraction={tick_fraction} is_still={game.is_still}/>
-      if game.phase == :counting_in { <CountIn/> }
       if game.phase == :closing { <Stamp/> }
     </div>
     <p class="coach">{caption}</p>
@@ -57,10 +56,6 @@ view Forecast(day: Day) {
   <p class="preview">
     "Preview: " <b>{@replies.with_noun("reply", "replies")}</b> " if nobody steps in"
   </p>
-}
-
-view CountIn() {
-  <p class="count-in" role="status">{game.ticks_to_count.ceil_div(ticks_per_second)}</p>
 }
 
 view Stamp() {
