@@ -20,6 +20,11 @@ text { fill: var(--muted-foreground); font-size: 11px; text-anchor: middle }
   .key li { gap: 0.2rem }
 }
 
+/* On a narrow stage the hours would run together, so every other one is left out. */
+@container (width < 21rem) {
+  text:nth-of-type(even) { display: none }
+}
+
 @media (height < 30rem) {
   :global(.game) :is(.timeline, .key) { display: none }
 }

@@ -1,5 +1,5 @@
 import test_tabs { css, wait }
-import ./helpers { hold_space, start_day }
+import ./helpers { finish_day, hold_between, hold_space, start_day }
 
 with test_tabs
 
@@ -61,5 +61,27 @@ test "the key shows exactly when the strip does" {
   ] {
     tab.resize(width, height)
     expect tab.is_visible(css(".timeline")) == is_shown and tab.is_visible(css(".key")) == is_shown
+  }
+}
+
+test "the hours under a replay's strip are at least 8 pixels apart, and fewer where it's narrow" {
+  set_time_limit(120s)
+  tab = start_day("Friday")
+  hold_between(tab, "9:22", "9:40")
+  finish_day(tab)
+  tab.click("Watch the replay")
+  hours = css(".timeline > text")
+  tab.resize(320, 568)
+  expect tab.bounding_boxes(hours).size == 5
+  expect tab.texts(hours) == ["9:00", "11:00", "13:00", "15:00", "17:00"]
+  for (width, height, count) in [
+    (320, 568, 5), (366, 660, 5), (367, 660, 9), (667, 320, 9), (1280, 800, 9),
+  ] {
+    tab.resize(width, height)
+    boxes = tab.bounding_boxes(hours)
+    expect boxes.size == count
+    for index in 1..count {
+      expect boxes[index].x - boxes[index - 1].x - boxes[index - 1].width >= 8.0
+    }
   }
 }
