@@ -14,6 +14,40 @@ fn is_hidden(office: Office, id: Size) -> Bool {
 
 // Each node that's left still counts its answers in the whole thread.
 pub fn tree_of(office: Office) -> List<Node> {
+  spec sent = office.post.sent
+
+  // No message that a person wrote is ever hidden, and nor is the opener.
+  claim every id, message in sent {
+    is_by_a_person = office.plan.seats.get(message.author)?.person != :robot
+    if message.kind == :opener or (message.kind is :reply(_) and is_by_a_person) {
+      any node in result { node.id == id }
+    }
+  }
+
+  // A reply of Auto-reply's shows exactly when it was answered.
+  claim every id, message in sent {
+    if message.kind is :reply(_) and office.plan.seats.get(message.author)?.person == :robot {
+      (any node in result { node.id == id }) == (any answer in sent { answer.kind == :reply(id) })
+    }
+  }
+
+  claim every later in 0..result.size {
+    every earlier in 0..later { result[earlier].id < result[later].id }
+  }
+
+  // Every reply still has exactly one parent in the tree, which is the message that it answers.
+  claim every node in result {
+    node.id < sent.size and node.parent == sent[node.id].parent()
+  }
+
+  claim every node in result {
+    if node.parent is some(parent) {
+      any other in result { other.id == parent }
+    } else {
+      node.id == 0
+    }
+  }
+
   closed_up(family.tree_of(office.post).filter(node => not is_hidden(office, node.id)))
 }
 
@@ -26,5 +60,14 @@ fn closed_up(nodes: [Node]) -> List<Node> {
 
 // Returns the message itself, or the one that it answered if it's hidden.
 pub fn nearest_shown(office: Office, id: Size) -> Size {
+  claim if office.post.sent[id].is_in_thread() and tree_of(office) returns shown {
+    (any node in shown { node.id == result })
+      and if any node in shown { node.id == id } {
+        result == id
+      } else {
+        office.post.sent[id].kind == :reply(result)
+      }
+  }
+
   if office.post.sent[id].parent() is some(parent) and is_hidden(office, id) { parent } else { id }
 }
