@@ -131,7 +131,11 @@ There's one exception throughout: if the thread outlasts the day, the server del
   the bundle that filled them, and is sent after that person's typing time, which doesn't run while
   they're away. Their dots then empty. There are no other replies, and no bundle is answered twice.
 - **Every reply in the final tree has exactly one parent,** which is an earlier message in the
-  tree. The tree has each message of the thread once, and only Maud's first has no parent.
+  tree. The whole tree has each message of the thread once, and only Maud's first has no parent.
+- **Hiding Auto-reply never hides a person's message.** It hides exactly those replies of
+  Auto-reply's that nobody answered, and each reply that's left still hangs from the message that it
+  answers. A hidden choice gives way to the message that it answered, which shows, and any other
+  stays. That the box draws this tree, and moves the choice, is only tested.
 - **A day is won exactly when** it ends with nobody writing and no mail left, and each urgent
   message that was planned for before then arrived by its deadline. It ends that way as soon as it
   can. A lost day earns no stars, and a win earns one, and one more for each par that it meets.
@@ -194,6 +198,8 @@ page is built.
 - That the moments agree with the finished day's records, and that a day which is taken over three
   times equals one played from 9:00, both for generated pauses.
 - The replay's controls and the count-in, by keys, a mouse and a finger, and the practice report.
+- The "Hide Auto-reply" box, by keys, a mouse and a finger: its count, how long it stays ticked, that
+  the rows close up, and that it changes no figure, star or replay.
 - Everything under "What the screen shows", with one machine's fonts, except that ripples and fades
   stop with the clock.
 - That held mail never covers anyone's dots, that urgent mail which can still be on time is always
@@ -210,7 +216,7 @@ It's all in site/src, where a file's tests and styles are beside it.
 |-|-|
 | The rules | clock, message, post, people, worker, plan, office, score, button, records |
 | The five days and their words | week, floor_plans, solutions, script |
-| What's worked out for showing | geometry, traffic, history, family, coach, outcome, cues, looks |
+| What's worked out for showing | geometry, traffic, history, family, hiding, coach, outcome, cues, looks |
 | What's worked out for replays | replay, moments |
 | The page's state | game, playback, saved, sound |
 | The views of play | app, header, briefing, goals, stage, floor, desk, face, envelopes, shouts, timeline, feed, hold_button |
