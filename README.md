@@ -113,8 +113,12 @@ hidden and 39 stay. Hiding those would mean giving up the rule about parents whi
 ## What's proved
 
 The game runs in ticks, 20 to the second. These hold for any floor plan and any pattern of pauses.
-There's one exception throughout: if the thread outlasts the day, the server delivers what's left at
-17:00, even if it's in the air or the button is held, and nobody reads that.
+There's one exception throughout: any mail that's left at 17:00 is delivered then, even if it's in
+the air or the button is held. Nobody reads it, and that day is lost.
+
+The proofs cover what the game works out, and what the screen then shows is only tested. That goes
+for the trees and their chosen message, the piles' colors, the replay, and the report's verdict,
+stars and times.
 
 - **Pausing never loses or reorders a message.** A message arrives on the first tick that isn't
   paused, once it has had its second to cross the office. Each inbox is in the order of sending.
@@ -134,46 +138,46 @@ There's one exception throughout: if the thread outlasts the day, the server del
   tree. The whole tree has each message of the thread once, and only Maud's first has no parent.
 - **Hiding Auto-reply never hides a person's message.** It hides exactly those replies of
   Auto-reply's that nobody answered, and each reply that's left still hangs from the message that it
-  answers. A hidden choice gives way to the message that it answered, which shows, and any other
-  stays. That the box draws this tree, and moves the choice, is only tested.
+  answers. If the chosen message gets hidden, the one that it answered is chosen, and that one
+  shows. Otherwise the choice stays.
 - **A day is won exactly when** it ends with nobody writing and no mail left, and each urgent
-  message that was planned for before then arrived by its deadline. It ends that way as soon as it
-  can. A lost day earns no stars, and a win earns one, and one more for each par that it meets.
-- **At the thread's time of death some mug mail was delivered,** and none was sent or delivered
-  later. That time is worked out only for a day that ended with nobody writing and no mail left.
-  That the report prints it is only tested.
+  message that was planned for before then arrived by its deadline. It ends as soon as nobody is
+  writing and no mail is left. A lost day earns no stars. A win earns one, another for keeping to
+  the day's limit on replies, and another for keeping to its limit on pauses.
+- **The thread's time of death is when its last mug mail was delivered.** None was sent later. That
+  time is worked out only for a day that ended with nobody writing and no mail left.
 - **The same pauses give the same office.** Two days on one floor plan are identical on every tick,
   for as long as their pauses are the same. A replay has the offices that its day's pauses give from
-  9:00, and play and practice move on by the very same step. That the page shows the chosen tick,
-  and takes over from that one, is only tested.
+  9:00, and play and practice move on by the very same step. That a takeover starts from the chosen
+  tick is only tested.
 - **A replay's moments are in order of time,** with late mail first in a tie. Which are listed, and
   what they say, is only tested.
 - **A tick of the office always ends, and never panics.** That isn't proved of any other code, and
   the other claims are about calls that return.
 
-**Each of the five days can be won with three stars,** and its example does that with no hold, or
-gap between holds, under 0.3 s. The compiler shows that by playing the pauses in solutions.stet, so
-a day that's retuned may need new ones.
+**Each of the five days can be won with three stars,** and its example does that. The compiler shows
+it by playing the pauses in solutions.stet, so a day that's retuned may need new ones. It also
+checks that no hold, or gap between holds, is under 0.3 s, though finding the holds is only tested.
 
-Five proofs reach into the page. No claim says what's drawn, so each stops short of the screen.
+The rest are about the button, the advice and the saved stars. The first and the last rely on Stet's
+experimental model of a page's state.
 
 - **The button alone decides which ticks are paused.** A tick of play is paused exactly when the
   button is down and hasn't come up since the tick before. It's down while any key or pointer grips
-  it. No code can tick a day in play without asking a button. That it asks the player's own, and
-  which keys and clicks grip it and let it go, is only tested. This relies on Stet's experimental
-  model of a page's vars.
-- **Letting go sets off nobody whose pile is blue,** and everyone whose pile is red, unless it's
-  about to be 17:00. When the advice is "It's safe to let go", it sets off nobody at all. These are
-  about the tick after letting go, so mail that lands later may still set someone off.
-- **The page doesn't call a storm a lull, or a lull a storm.** The advice speaks of a lull only when
-  no mug mail is on its way. The report says "They're still replying" only if someone is writing or
-  a reply was sent in the last second, and always if someone is writing.
+  it. It's only tested that the player's keys and clicks grip that button, and let it go, when they
+  should.
+- **Letting go sets off nobody whose pile is blue.** It sets off everyone whose pile is red, unless
+  it's about to be 17:00. When the advice is "It's safe to let go", it sets off nobody at all. These
+  are about the tick after letting go, so mail that lands later may still set someone off.
+- **The advice calls the office quiet only when no mug mail is on its way.** That nobody is typing
+  then is only tested.
+- **The report says "They're still replying" whenever someone is writing at 17:00.** Otherwise it
+  says so only if a reply was sent in the last second.
 - **Recording a day's stars keeps the best,** and never lowers any day's. Only `keep_best` and
   `toggle_mute` in saved.stet write to storage. That those two lines do nothing else, and that the
   page passes the stars that were earned, is only tested. Records that can't be read count as none.
 - **No stars are saved in a replay or in practice,** and no sound is started except during play.
-  That a day stays practice from its takeover until it's left is only tested. This too relies on the
-  model of a page's vars.
+  That a day stays practice from its takeover until it's left is only tested.
 
 ## What's checked as it runs
 
