@@ -52,3 +52,51 @@ Two small bugs, both in the page. I found none in delivery, replies, stars, repl
 - **Should mail in the air stay clear of dots during a count-in?** It stands still wherever it was.
   In the ticket's case 6, an envelope lies over one of Otto's dots for all three seconds, and in a
   storm they cover several names and dots. The ticket asked only that the digit be moved.
+
+## 2027-01-09, of 87d858c
+
+Two more small bugs, both in the family tree's picture. The program hasn't changed since the review
+above, so its bugs and questions are still open.
+
+### What I tried
+
+This time I drove the built site in Chromium from outside, and not through page tests.
+
+- **The page against a separate model of README.md's rules:** 63 days, with the frames stepped by
+  hand. They include a thread that dies as the office closes, urgent mail that's just on time or a
+  tick late, and days at the edge of a star's limit. The goals, saved stars, urgent table and moments
+  all agreed, and so did a sample of each day's ancestries, dots and piles.
+- **The button, on the real clock:** two fingers, a second finger that swipes, a canceled touch,
+  turning a phone during a hold, both mouse buttons, letting go outside the window, and Tab with
+  Enter down. None left it stuck. Friday's storm takes 48 s, even on a processor four times slower.
+- **Play at 16 screen sizes,** through Wednesday and Friday. The floor, the button and the urgent
+  mail always fit, and the button never moved.
+- **Other things:** dark mode, reduced motion, storage that's refused altogether, typing M in the
+  outline, scrolling over a tree by finger, and double clicks and taps on "Back to the report".
+
+### Bugs, worst first
+
+**1. A family tree replaces the page's title with a worker's name.**
+
+- **Input:** play Monday without pausing, and look at the browser's tab when the report comes. Any
+  day will do.
+- **Right:** it still says "Please Stop Replying All". That's the page's name in the tabs, the
+  history and a bookmark, and for a screen reader.
+- **Seen:** the title is "Dev". After the ticket's case 1 it's "Auto-reply", and ticking the box
+  makes it "Tom", in the browser's history too. It's right again only while no tree's picture shows.
+  The faces themselves have no titles, so in a tree that's too tall for names, there's no name to
+  see by pointing at one.
+
+**2. On a phone, the names in a small tree can run into each other.**
+
+- **Input:** at 390 by 844, play Monday, holding from 10:00 to 17:00, and look at the tree.
+- **Right:** each name that's shown can be read, as it can at 1280 wide.
+- **Seen:** Priya and Kofi read "PriyKofi", and Inés, Gary and Inés read "InéGaryInés". Zooming in
+  doesn't part them. On Thursday, holding from 9:01 to 10:40 and from 11:10 to 17:00, Dev's name
+  covers the end of Auto-reply's. The five three-star examples are clear.
+
+### For the owner to decide
+
+- **Should the smallest phone open at the top of the page?** At 320 by 568, a first visit opens
+  scrolled down 448 pixels, to "Start Monday". The game's title, the days and the preview's whole
+  floor are above the screen. At 360 by 640 and the larger phones that I tried, the preview shows.
