@@ -1,6 +1,8 @@
 // Keys and fingers that are still down when a day or a count-in begins.
-import test_tabs { BrowserTab, wait }
-import ./helpers { clock_of, figures, finish_day, start_day, wait_until }
+import test_tabs { BrowserTab, css, wait }
+import ./helpers {
+  clock_of, figures, finish_day, hold_button, start_day, take_over_at, wait_until, win_monday,
+}
 
 with test_tabs
 
@@ -41,4 +43,82 @@ test "a space bar that's down through the report doesn't pause the day that's pl
   tab.click("Play Monday again")
   repeat_until_9_34(tab, "space")
   expect figures(tab) == ["3", "0.0 s", "0"]
+}
+
+type Key = space | enter
+type Beginning = restart_button | restart_key | picked_day | played_again | takeover
+type Round { keys_moved: Set<Key>, beginning: Beginning }
+type Rounds = List<Round> where it.size <= 3
+
+fn begin(tab: BrowserTab, beginning: Beginning) {
+  match beginning {
+    :restart_button => tab.click(css(".restart"))
+    :restart_key => tab.press("r")
+    :picked_day => {
+      tab.click("Monday")
+      tab.click("Start Monday")
+    }
+    :played_again => {
+      finish_day(tab)
+      tab.click("Play Monday again")
+    }
+    :takeover => {
+      finish_day(tab)
+      take_over_at(tab, 0)
+    }
+  }
+}
+
+// The keys repeat for longer than a count-in, and the office has to move on.
+fn expect_paused(tab: BrowserTab, keys_down: Set<Key>, is_paused: Bool) {
+  (time, held) = (clock_of(tab), figures(tab)[1])
+  for _ in 0..4 {
+    for key in keys_down { tab.key_repeat(key.name) }
+    expect tab.is_visible("Mail is paused") == is_paused
+    wait(800ms)
+  }
+
+  expect clock_of(tab) != time and (figures(tab)[1] != held) == is_paused
+}
+
+test "however a day or a count-in begins, only a key that's pressed after that pauses the mail" (
+  rounds: Rounds,
+) {
+  set_time_limit(120s)
+  tab = start_day("Monday")
+  var keys_down = Set<Key>()
+  for round in rounds {
+    var is_any_fresh = false
+    for key in round.keys_moved {
+      if keys_down.has(key) {
+        tab.key_up(key.name)
+        keys_down.swap_remove(key)
+      } else {
+        tab.key_down(key.name)
+        keys_down.add(key)
+        is_any_fresh = true
+      }
+    }
+
+    expect_paused(tab, keys_down, is_any_fresh)
+    begin(tab, round.beginning)
+    expect_paused(tab, keys_down, false)
+  }
+}
+
+test "nor does a finger that's still down, even if it moves" {
+  set_time_limit(120s)
+  tab = start_day("Monday")
+  if each(false, true) {
+    win_monday(tab)
+    take_over_at(tab, 0)
+  }
+
+  tab.finger_down(hold_button, 20.0, 20.0)
+  expect tab.is_visible("Mail is paused")
+  tab.press("r")
+  tab.finger_move(hold_button, 40.0, 20.0)
+  expect_paused(tab, Set(), false)
+  tab.finger_down(hold_button, 80.0, 20.0, finger: 2)
+  expect_paused(tab, Set(), true)
 }
