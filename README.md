@@ -16,8 +16,11 @@ has been tried only in Chromium.
 ## How to play
 
 Hold the button or the space bar to pause delivery, and let go to deliver. R starts the day over,
-and M mutes it. Starting over lets go of the button, even if a key or a finger is still down. There
-are five days, and each takes at most 48 seconds.
+and M mutes it. There are five days, and each takes at most 48 seconds.
+
+A key or a finger that was already down when a day or a count-in began never pauses the mail. It has
+to be pressed afresh, as it does after leaving the window. The header's button for starting over
+hands the focus to the pause button, so that Enter holds that one.
 
 - The rugs are mailing lists. Maud's message goes to everyone, and a reply goes to everyone on all
   of its author's lists.
@@ -62,7 +65,7 @@ practising never change your saved stars.
   listed. A late message is listed at its due time, and leads to one second before that.
 - **"Take over from here"** keeps the day up to that tick, and drops the rest. The office stands
   still for a count-in of three seconds. The next tick comes as that ends, and is paused if the
-  button is down just then. A key that was down before the count-in has to be pressed afresh.
+  button is down just then.
 - **The day is then practice.** Its report says how many stars it would have earned, and neither
   tells where the mug was nor leads on to the next day. During play, R returns to the latest
   takeover. "Play Monday again", or picking a day, leaves practice. A practice day can be replayed

@@ -86,9 +86,10 @@ pub fn show_report() { @phase = :report }
 pub fn press(grip: Grip) { @button.press(grip) }
 pub fn release(grip: Grip) { @button.release(grip) }
 
-// A key that was down before the count-in goes on repeating, and mustn't take the button that way.
+// A key that was down before the day or the count-in began goes on repeating, and mustn't take the
+// button that way.
 pub fn press_key(event: KeyEvent) {
-  if not (@is_practice and event.repeat) { press(:key(event.key)) }
+  if not event.repeat { press(:key(event.key)) }
 }
 
 // A key that's let go in another window is never reported.

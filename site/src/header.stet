@@ -26,6 +26,12 @@ pub fn run_shortcut(event: KeyEvent) {
   }
 }
 
+// If this button kept the focus, an Enter that's still down would click it again at each repeat.
+fn click_restart() {
+  game.start_over()
+  Window.focus("hold")
+}
+
 pub view Header() {
   live taken_over_at = game.takeover.map(office => time_of_day(office.post.now))
   live restart_label: Text = if @taken_over_at is some(time) {
@@ -53,7 +59,7 @@ pub view Header() {
         data-tip={@restart_label}
         data-tip-keys="R"
         disabled={not game.is_in_play}
-        on.click={game.start_over()}
+        on.click={click_restart()}
       >
         <Icon name={icons.rotate_ccw}/>
         if @taken_over_at is some(time) { <small>"Back to {time}"</small> }

@@ -4,6 +4,7 @@ import ./game
 
 pub view HoldButton() {
   <button
+    id="hold"
     class="hold plain"
     autofocus
     aria-label="Hold to pause the mail"
