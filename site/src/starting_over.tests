@@ -1,5 +1,5 @@
 // Keys and fingers that are still down when a day or a count-in begins.
-import test_tabs { BrowserTab, css, wait }
+import test_tabs { BrowserTab, css, open_tab, wait }
 import ./helpers {
   clock_of, figures, finish_day, hold_button, start_day, take_over_at, wait_until, win_monday,
 }
@@ -45,10 +45,7 @@ test "a space bar that's down through the report doesn't pause the day that's pl
   expect figures(tab) == ["3", "0.0 s", "0"]
 }
 
-type Key = space | enter
 type Beginning = restart_button | restart_key | picked_day | played_again | takeover
-type Round { keys_moved: Set<Key>, beginning: Beginning }
-type Rounds = List<Round> where it.size <= 3
 
 fn begin(tab: BrowserTab, beginning: Beginning) {
   match beginning {
@@ -70,10 +67,10 @@ fn begin(tab: BrowserTab, beginning: Beginning) {
 }
 
 // The keys repeat for longer than a count-in, and the office has to move on.
-fn expect_paused(tab: BrowserTab, keys_down: Set<Key>, is_paused: Bool) {
+fn expect_paused(tab: BrowserTab, keys_down: [Str], is_paused: Bool) {
   (time, held) = (clock_of(tab), figures(tab)[1])
   for _ in 0..4 {
-    for key in keys_down { tab.key_repeat(key.name) }
+    for key in keys_down { tab.key_repeat(key) }
     expect tab.is_visible("Mail is paused") == is_paused
     wait(800ms)
   }
@@ -81,29 +78,29 @@ fn expect_paused(tab: BrowserTab, keys_down: Set<Key>, is_paused: Bool) {
   expect clock_of(tab) != time and (figures(tab)[1] != held) == is_paused
 }
 
-test "however a day or a count-in begins, only a key that's pressed after that pauses the mail" (
-  rounds: Rounds,
-) {
+test "however a day or a count-in begins, only a key that's pressed after that pauses the mail" {
   set_time_limit(120s)
+  (beginning, is_practice) = (each(Beginning.all), each(false, true))
   tab = start_day("Monday")
-  var keys_down = Set<Key>()
-  for round in rounds {
-    var is_any_fresh = false
-    for key in round.keys_moved {
-      if keys_down.has(key) {
-        tab.key_up(key.name)
-        keys_down.swap_remove(key)
-      } else {
-        tab.key_down(key.name)
-        keys_down.add(key)
-        is_any_fresh = true
-      }
-    }
-
-    expect_paused(tab, keys_down, is_any_fresh)
-    begin(tab, round.beginning)
-    expect_paused(tab, keys_down, false)
+  for (stale, fresh) in [("space", "enter"), ("enter", "space")] {
+    if is_practice { begin(tab, :takeover) }
+    tab.key_down(stale)
+    expect_paused(tab, [stale], true)
+    begin(tab, beginning)
+    expect_paused(tab, [stale], false)
+    tab.key_down(fresh)
+    expect_paused(tab, [stale, fresh], true)
+    tab.key_up(fresh)
+    expect_paused(tab, [stale], false)
+    tab.key_up(stale)
   }
+}
+
+test "nor does the Enter that starts the day" {
+  tab = open_tab("/")
+  tab.press("m")
+  tab.key_down("enter")
+  expect_paused(tab, ["enter"], false)
 }
 
 test "nor does a finger that's still down, even if it moves" {
@@ -118,7 +115,7 @@ test "nor does a finger that's still down, even if it moves" {
   expect tab.is_visible("Mail is paused")
   tab.press("r")
   tab.finger_move(hold_button, 40.0, 20.0)
-  expect_paused(tab, Set(), false)
+  expect_paused(tab, [], false)
   tab.finger_down(hold_button, 80.0, 20.0, finger: 2)
-  expect_paused(tab, Set(), true)
+  expect_paused(tab, [], true)
 }
