@@ -1,5 +1,5 @@
 import test_tabs { css, open_blank_tab, open_tab, wait }
-import ./helpers { figures, hold_button, hold_space, start_day, win_monday }
+import ./helpers { figures, hold_button, hold_space, start_day, win_monday, win_thursday }
 
 with test_tabs
 
@@ -201,4 +201,15 @@ test "a key that repeats is still one grip" {
   tab.key_up("space")
   wait(1s)
   expect figures(tab)[1] == "1.1 s" and tab.count(css(".timeline .pause")) == 1
+}
+
+const title = "Please Stop Replying All"
+
+test "the page keeps its title through Thursday's trees and its replay" {
+  tab = win_thursday()
+  expect tab.count(css(".met")) == 3 and tab.title() == title
+  for control in ["Hide Auto-reply", "Without you", "Watch the replay", "Back to the report"] {
+    tab.click(control)
+    expect tab.title() == title
+  }
 }

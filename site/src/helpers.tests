@@ -55,6 +55,19 @@ pub fn win_monday(tab: BrowserTab) {
   wait(2s)
 }
 
+pub fn win_thursday() -> BrowserTab {
+  tab = start_day("Thursday")
+  for (from, to) in [
+    ("9:22", "9:50"), ("10:02", "10:30"), ("11:35", "11:43"), ("11:55", "12:23"),
+    ("13:57", "14:04"), ("14:16", "14:44"),
+  ] {
+    hold_between(tab, from, to)
+  }
+
+  wait(5s)
+  tab
+}
+
 // The replies, the time paused and the number that are late, as they show above the office.
 pub fn figures(tab: BrowserTab) -> List<Text> { tab.texts(css(".figures dd")) }
 
@@ -65,6 +78,13 @@ pub fn finish_day(tab: BrowserTab) {
   tab.set_frame_rate(5)
   wait(54s)
   tab.set_frame_rate(20)
+}
+
+pub fn hold_to_the_end(tab: BrowserTab, from: Str) {
+  wait_until(tab, from)
+  tab.key_down("space")
+  finish_day(tab)
+  tab.key_up("space")
 }
 
 // Lets go while Tom's pile is still red, and waits for the report.

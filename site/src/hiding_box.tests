@@ -1,31 +1,11 @@
 // The box that hides Auto-reply, in the report's trees.
 import test_tabs { BrowserTab, css, open_blank_tab, wait }
-import ./helpers { clock_of, figures, finish_day, hold_between, slider, start_day, wait_until }
+import ./helpers { clock_of, figures, finish_day, hold_to_the_end, slider, start_day, win_thursday }
 
 with test_tabs
 
 const box = "Hide Auto-reply"
 const outline_box = "Show as an outline"
-
-fn win_thursday() -> BrowserTab {
-  tab = start_day("Thursday")
-  for (from, to) in [
-    ("9:22", "9:50"), ("10:02", "10:30"), ("11:35", "11:43"), ("11:55", "12:23"),
-    ("13:57", "14:04"), ("14:16", "14:44"),
-  ] {
-    hold_between(tab, from, to)
-  }
-
-  wait(5s)
-  tab
-}
-
-fn hold_to_the_end(tab: BrowserTab, from: Str) {
-  wait_until(tab, from)
-  tab.key_down("space")
-  finish_day(tab)
-  tab.key_up("space")
-}
 
 fn play_again(tab: BrowserTab, day: Str) {
   tab.click(day)
