@@ -95,6 +95,7 @@ hidden and 39 stay. Hiding those would mean giving up the rule about parents whi
 
 ## What the screen shows
 
+- The page's title is always "Please Stop Replying All".
 - The preview says how many replies the whole day has if nobody steps in. With reduced motion it's a
   still picture, which shows every name and dot, and leaves out mail in the air that could hide one.
 - The smallest screens are 320 by 568 and 667 by 320. During play, the whole floor, the whole button

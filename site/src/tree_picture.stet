@@ -108,7 +108,6 @@ view Medallion(office: Office, node: Node, scale: Scale) {
   person = office.plan.seats[office.post.sent[node.id].author].person
   mood: Mood = if node.id == 0 { :calm } else if node.children == 0 { :annoyed } else { :furious }
 
-  <title>{person.title}</title>
   <g transform="scale({scale.radius / 32.0})">
     <circle r="32"/>
     <g transform="translate(0 2)"><Face person={person} mood={mood}/></g>
