@@ -1,5 +1,5 @@
 import test_tabs { BrowserTab, css, wait }
-import ./helpers { start_day, win_monday }
+import ./helpers { finish_day, start_day, win_monday, win_thursday }
 
 with test_tabs
 
@@ -55,4 +55,38 @@ test "every hour shows whole on a phone that's turned upright for the report" {
     expect tab.texts(css(".thread .time")).last() == "17:00"
     expect_readable_hours(tab)
   }
+}
+
+fn expect_clear_of_buttons(tab: BrowserTab) {
+  buttons = tab.bounding_boxes(css(".thread button"))
+  expect buttons.size == 3
+
+  // Each of these is a face with its name.
+  nodes = tab.bounding_boxes(css(".node"))
+  expect nodes.count(node => buttons.any(button => button.overlaps(node))) == 0
+}
+
+test "Zara's face, in the last row of Thursday's tree, can be clicked" {
+  set_time_limit(120s)
+  tab = win_thursday()
+  tab.resize(900, 700)
+  expect tab.count(css(".node")) == 13
+  expect_clear_of_buttons(tab)
+  tab.click(css(".node-17 > g"))
+  expect tab.texts(css(".message :is(b, small)")) == ["Zara", "13:50"]
+  expect tab.is_disabled("Zoom out")
+}
+
+test "no zoom button covers a face of a storm on the smallest phone" {
+  set_time_limit(120s)
+  (day, faces, opens_small) = each(("Tuesday", 148, true), ("Thursday", 264, false))
+  tab = start_day(day)
+  if opens_small { tab.resize(320, 568) }
+  finish_day(tab)
+  tab.resize(320, 568)
+  expect tab.count(css(".node")) == faces
+  expect_clear_of_buttons(tab)
+  tab.click("Zoom in")
+  tab.click("Show all")
+  expect_clear_of_buttons(tab)
 }
