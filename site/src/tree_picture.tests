@@ -1,4 +1,4 @@
-import test_tabs { BrowserTab, css, wait }
+import test_tabs { BoundingBox, BrowserTab, css, open_blank_tab, wait }
 import ./helpers { finish_day, start_day, win_monday, win_thursday }
 
 with test_tabs
@@ -89,4 +89,36 @@ test "no zoom button covers a face of a storm on the smallest phone" {
   tab.click("Zoom in")
   tab.click("Show all")
   expect_clear_of_buttons(tab)
+}
+
+// Nothing of any tree is drawn outside its <svg>, so this covers the trees that aren't tried too.
+test "at any size, and after turning, the whole picture shows and no button is over any of it" {
+  set_time_limit(120s)
+  tab = open_blank_tab()
+  if each(false, true) { tab.add_touch_screen() }
+  tab.visit("/")
+  tab.set_frame_rate(20)
+  tab.click("Start Monday")
+  win_monday(tab)
+  for (width, height) in [
+    (320, 568), (390, 844), (639, 480), (700, 900), (800, 1280), (1080, 1920),
+  ] {
+    for title in ["Without you", "Family tree"] {
+      tab.click(title)
+      for size in [(width, height), (max(height, 667), width)] {
+        tab.resize(size.0, size.1)
+        picture = tab.bounding_box(css(".thread svg[role=img]"))
+        expect is_within(picture, tab.bounding_box(css(".zoomable-frame")))
+        expect tab.bounding_boxes(css(".node")).all(node => is_within(node, picture))
+        expect not tab.bounding_boxes(css(".thread button")).any(box => box.overlaps(picture))
+      }
+    }
+  }
+}
+
+fn is_within(inner: BoundingBox, outer: BoundingBox) -> Bool {
+  outer.x <= inner.x
+    and outer.y <= inner.y
+    and inner.x + inner.width <= outer.x + outer.width
+    and inner.y + inner.height <= outer.y + outer.height
 }
