@@ -111,6 +111,7 @@ hidden and 39 stay. Hiding those would mean giving up the rule about parents whi
 - The hours under the timeline are at least 8 pixels apart, so a narrow one labels every other hour.
 - The hours above a tree are whole and at least 10 pixels high when it's first shown, so a narrow
   tree may label fewer of them.
+- A tree's zoom buttons are in a row below its picture, so they never cover a face or a name.
 - Where a report says to hold until the red bundles turn blue, on a day with Auto-reply, it adds
   that Auto-reply's never does.
 

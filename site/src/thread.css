@@ -7,6 +7,9 @@ label { padding-block: 0.3rem }
 .hidden-count { min-width: 9ch; white-space: nowrap }
 
 .thread { display: grid; grid-template-columns: minmax(0, 1fr) 19rem; gap: 1.2rem }
+
+/* The zoom buttons have a row of their own below the picture, so they can't cover any of it. */
+.thread :global(.zoomable-buttons) { position: static; display: flex; justify-content: end; margin-top: 0.25rem }
 .muted { margin-top: 0.4rem; font-size: 0.85rem }
 
 /* The reader takes its height from the tree beside it, and scrolls. */

@@ -9,8 +9,8 @@ import ./office { Office }
 const margin = 40.0
 const top = 6.0
 
-// The zoom buttons sit in this.
-const bottom = 56.0
+// The last row's names reach into this.
+const bottom = 14.0
 
 // The rows shrink to fit this height, so that the whole tree shows until it's zoomed.
 const usual_height = 440.0
