@@ -1,4 +1,4 @@
-import test_tabs { css, wait }
+import test_tabs { BrowserTab, css, wait }
 import ./helpers { figures, hold_between, hold_space, start_day, wait_until, win_monday }
 import ./players { Hold, play_holds }
 
@@ -123,6 +123,37 @@ test "holding only urgent mail counts as pausing, but doesn't keep the thread al
   wait(2s)
   expect tab.texts(css(".story p")) == ["The thread died at 11:28, after 6 replies. {ending}"]
   expect tab.texts(css(".goals b")).join(", ") == goals and tab.count(css(".met")) == stars
+}
+
+// Bea's reply, which is the last mug mail, is due to land at 11:28.
+fn hold_monday_to_the_end(from: Str) -> BrowserTab {
+  tab = start_day("Monday")
+  hold_between(tab, "9:30", "10:00")
+  hold_between(tab, from, "17:00")
+  tab
+}
+
+test "a thread that died is reported so, though urgent mail was held until 17:00" {
+  tab = hold_monday_to_the_end("11:29")
+  expect tab.texts(css(".stamp")) == ["Thread closed"] and tab.count(css(".stamp.won")) == 0
+  wait(2s)
+  expect tab.texts(css(".story > *")) == [
+    "Quiet, but at a price.",
+    "The thread died at 11:28, after 6 replies. But 6 urgent messages were late.",
+  ]
+  expect tab.texts(css(".goals b")) == ["6 late", "6", "36.1 s"]
+  expect tab.count(css(".met, nav .lit")) == 0
+}
+
+test "a thread whose last reply was never let through didn't die" {
+  tab = hold_monday_to_the_end("11:27")
+  expect tab.texts(css(".stamp")) == ["Undelivered"]
+  wait(2s)
+  expect tab.texts(css(".story > *")) == [
+    "The mail didn't get through.",
+    "After 6 replies, nobody was writing at 17:00, but mail was still waiting. 6 urgent messages were late, too.",
+  ]
+  expect tab.texts(css(".goals b")) == ["not ended", "6", "36.3 s"]
 }
 
 // The first hold breaks the storm. The second may catch the latecomers' replies, the lease or both.
