@@ -24,8 +24,8 @@ type Model {
   now: Int = 0,
   letters: List<Letter> = [],
   clerks: List<Clerk>,
-  has_died: Bool = false,
-  last_mug_mail_at: Int = 0,
+  is_cleared: Bool = false,
+  died_at: Int? = none,
 }
 
 fn Model.new(plan: Plan) -> Model {
@@ -84,7 +84,6 @@ fn Model.deliver(edit self) -> Map<Size, Size> {
     if letter.arrived_at is not none or @now - letter.sent_at < 20 { continue }
     letter.arrived_at = @now
     if letter.due is not none { continue }
-    @last_mug_mail_at = @now
     for desk in letter.readers { newest[desk] = id }
   }
 
@@ -108,14 +107,17 @@ fn Model.react(edit self, desk: Size, mail: Size?) {
   }
 }
 
-fn Model.is_over(self) -> Bool { @has_died or @now == 960 }
+fn Model.is_over(self) -> Bool { @is_cleared or @now == 960 }
 
 fn Model.tick(edit self, is_paused: Bool) {
   @now += 1
   newest = if is_paused { Map<Size, Size>() } else { @deliver() }
   for desk in 0..@clerks.size { @react(desk, newest.get(desk)) }
-  @has_died = @letters.all(letter => letter.arrived_at is not none)
-    and @clerks.all(clerk => clerk.answering is none)
+  waiting = @letters.filter(letter => letter.arrived_at is none)
+  is_dead =
+    waiting.all(letter => letter.due is not none) and @clerks.all(clerk => clerk.answering is none)
+  if is_dead and @died_at is none { @died_at = @now }
+  @is_cleared = is_dead and waiting.is_empty()
   if not @is_over() {
     @send_errands()
     return
@@ -125,9 +127,11 @@ fn Model.tick(edit self, is_paused: Bool) {
 }
 
 // Holds and lets go by turns, for as many ticks as each number says, and then leaves the button.
-fn expect_same_day(plan: Plan, rhythm: [u8]) {
+// With `stays_down`, it's left held.
+fn expect_same_day(plan: Plan, rhythm: [u8], stays_down: Bool) {
   var holds = List<Bool>()
   for index, length in rhythm { holds.grow_by(length, index % 2 == 1) }
+  if stays_down { holds.grow_by(960, true) }
 
   var office = Office(plan), model = Model(plan)
   while not model.is_over() {
@@ -146,17 +150,22 @@ fn expect_same_day(plan: Plan, rhythm: [u8]) {
   ids = List<Size>.filled_by(letters.size, id => id)
   expect post.inboxes == model.desks().map(desk => ids.filter(id => letters[id].readers.has(desk)))
   expect Score(office) == Score {
-    has_died: model.has_died,
+    has_died: model.died_at is not none,
     replies: letters.count(letter => letter.parent is not none),
     late: letters.count(letter => letter.due is some(due) and (letter.arrived_at else 0) > due),
     held_ticks: holds[..min(holds.size, model.now)].count(is_held => is_held),
   }
 
-  if model.has_died { expect time_of_death(office) == model.last_mug_mail_at }
+  if model.died_at is some(time) { expect time_of_death(office) == time }
 }
 
-test "each day of the week agrees with the model" (day: Day, rhythm: List<u8>) {
-  expect_same_day(day.plan(), rhythm)
+test "each day of the week agrees with the model" (day: Day, rhythm: List<u8>, stays_down: Bool) {
+  expect_same_day(day.plan(), rhythm, stays_down)
+}
+
+// Monday's storm is broken, and the thread then dies on tick 297 unless that's held.
+test "a last hold agrees with the model, on whichever tick round the thread's death it begins" {
+  expect_same_day(Day.monday.plan(), [60, 60, u8(each(140..=190))], true)
 }
 
 type Cell = Int where 0 <= it <= 5
@@ -171,6 +180,7 @@ test "a made-up office agrees with the model" (
   patches: List<Patch>,
   jobs: List<Job>,
   rhythm: List<u8>,
+  stays_down: Bool,
 ) {
   var seats = List<Seat>()
   for hire in hires + [Hire { person: :maud, temper: 0, back_at: 0 }] {
@@ -191,5 +201,5 @@ test "a made-up office agrees with the model" (
     Errand(Int(job.sent_at) * 4, job.allowed, from, to, "")
   })
 
-  expect_same_day(Plan { columns: columns + 1, seats, rugs, errands }, rhythm)
+  expect_same_day(Plan { columns: columns + 1, seats, rugs, errands }, rhythm, stays_down)
 }

@@ -198,6 +198,18 @@ pub fn Office.tick(edit self, is_paused: Bool) {
   }
 }
 
+// Whether nobody is writing, and all the mug mail has crossed the office and been let through.
+// Being delivered because the office is closing doesn't count.
+pub spec fn Office.is_thread_dead(self) -> Bool {
+  (every worker in @workers { worker.draft is none }) and every id, message in @post.sent {
+    if message.is_in_thread() {
+      @post.delivered_at.get(id) is some(time)
+        and time >= message.sent_at + ticks_per_second
+        and not @holds[time - 1]
+    }
+  }
+}
+
 // Whether this is mug mail that the desk has yet to get.
 pub spec fn Office.is_on_its_way(self, id: Size, desk: Size) -> Bool {
   id >= @post.delivered_at.size

@@ -21,7 +21,9 @@ pub fn outcome_of(office: Office) -> Outcome {
 
   // Every other outcome says that the office is quiet.
   claim result == :still_replying or every worker in office.workers { worker.draft is none }
-  claim (result is :won | :late) == (office.ending == :died)
+
+  // These two give a time of death, whatever became of the urgent mail.
+  claim (result is :won | :late) == office.is_thread_dead()
 
   if office.ending == :died {
     return if Score(office).is_won() { :won } else { :late }

@@ -59,6 +59,7 @@ pub fn Score.new(office: Office) -> Score {
         or has_arrived_by(office, index, errand.sent_at + errand.allowed)
     })
 
+  claim result.has_died == office.is_thread_dead()
   claim result.replies == office.post.sent.count(message => message.parent() is not none)
   claim result.held_ticks == office.holds.count(is_held => is_held)
 
