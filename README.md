@@ -36,8 +36,10 @@ hands the focus to the pause button, so that Enter holds that one.
 - Holding Maud's message until the dots have faded makes urgent mail late, so no single hold that
   begins before it lands wins any day. On Monday and Tuesday, an urgent message goes out with hers
   at 9:00, and is due at 9:30.
-- **The thread dies** when its last mug mail is delivered, with nobody left writing. That's the time
-  that the report gives.
+- **The thread dies** when its last mug mail is delivered, with nobody left writing. The report gives
+  that time exactly when it died, even if urgent mail is still held at 17:00. Such a day is lost, and
+  is stamped and reported like any whose thread died with mail late. If mug mail is left at 17:00,
+  or someone is writing, the thread hasn't died.
 - **The day ends** once the thread has died and the urgent mail that was sent has arrived too, which
   may be later, or else at 17:00. Until then, pauses count and urgent mail can be late. Urgent mail
   that was planned for that moment or later is never sent.
@@ -149,8 +151,10 @@ stars and times.
   message that was planned for before then arrived by its deadline. It ends as soon as nobody is
   writing and no mail is left. A lost day earns no stars. A win earns one, another for keeping to
   the day's limit on replies, and another for keeping to its limit on pauses.
+- **The thread counts as dead exactly when** nobody is writing and all its mail has been let through,
+  whatever became of the urgent mail. Mail that's delivered only because it's 17:00 doesn't count.
 - **The thread's time of death is when its last mug mail was delivered.** None was sent later. That
-  time is worked out only for a day that ended with nobody writing and no mail left.
+  time is worked out only for a thread that's dead.
 - **The same pauses give the same office.** Two days on one floor plan are identical on every tick,
   for as long as their pauses are the same. A replay has the offices that its day's pauses give from
   9:00, and play and practice move on by the very same step. That a takeover starts from the chosen

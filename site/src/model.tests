@@ -151,6 +151,7 @@ fn expect_same_day(plan: Plan, rhythm: [u8], stays_down: Bool) {
   expect post.inboxes == model.desks().map(desk => ids.filter(id => letters[id].readers.has(desk)))
   expect Score(office) == Score {
     has_died: model.died_at is not none,
+    is_cleared: model.is_cleared,
     replies: letters.count(letter => letter.parent is not none),
     late: letters.count(letter => letter.due is some(due) and (letter.arrived_at else 0) > due),
     held_ticks: holds[..min(holds.size, model.now)].count(is_held => is_held),

@@ -2,12 +2,12 @@
 import ./clock { closing_time, ticks_per_second }
 import ./message { Message }
 import ./plan { Plan }
-import ./post { Post }
+import ./post { Post, flight_ticks }
 import ./worker { Worker, has_read, has_worked }
 
-// A day ends as `died` once there's nothing to deliver and nobody has a reply to finish. The thread
-// itself may have died earlier, if the last to arrive was urgent mail: see `time_of_death`.
-pub type Ending = died | outlasted_the_day
+// A day ends as `cleared` once there's nothing to deliver and nobody has a reply to finish. The
+// thread itself may have died earlier, and with either ending: see `has_thread_died`.
+pub type Ending = cleared | outlasted_the_day
 
 // `holds` says of each tick so far whether the mail was paused.
 pub type Office {
@@ -48,7 +48,7 @@ pub type Office {
   claim has_only_planned_errands(@post, @plan)
   // However the day ends, no mail is left undelivered.
   claim @ending is none or @post.is_idle()
-  claim if @ending == :died {
+  claim if @ending == :cleared {
     every worker in @workers { worker.draft is none }
   }
   // The day ends as soon as it can, and is outlasted only if at 17:00 someone was writing, or some
@@ -189,13 +189,23 @@ pub fn Office.tick(edit self, is_paused: Bool) {
   send_replies(edit @workers, edit @post)
 
   if @post.is_idle() and @workers.all(worker => worker.draft is none) {
-    @ending = :died
+    @ending = :cleared
   } else if @post.now >= closing_time {
     @post.flush()
     @ending = :outlasted_the_day
   } else {
     send_errands(@plan, edit @post)
   }
+}
+
+pub fn Office.has_thread_died(self) -> Bool {
+  claim result == @is_thread_dead()
+
+  // Mail is delivered in order, so only the last word needs a look.
+  last = @post.last_word()
+  time = @post.delivered_at.get(last) else return false
+  was_let_through = time >= @post.sent[last].sent_at + flight_ticks and not @holds[time - 1]
+  was_let_through and @workers.all(worker => worker.draft is none)
 }
 
 // Whether nobody is writing, and all the mug mail has crossed the office and been let through.

@@ -31,7 +31,7 @@ test "two replies that arrive apart are two interruptions, and set off a third" 
   run(edit office, 960)
   expect replies(office)
     == [("Gary", 45, 0), ("Dev", 51, 0), ("Maud", 114, 2), ("Gary", 159, 3), ("Dev", 165, 3)]
-  expect office.ending == :died
+  expect office.ending == :cleared
 }
 
 test "the same two in a bundle are one interruption, and the thread dies" {
@@ -41,7 +41,7 @@ test "the same two in a bundle are one interruption, and the thread dies" {
   run(edit office, 960)
   expect replies(office) == [("Gary", 45, 0), ("Dev", 51, 0)]
   expect office.workers.map(worker => worker.marks) == [2, 1, 1]
-  expect office.ending == :died and office.post.now == 76
+  expect office.ending == :cleared and office.post.now == 76
 }
 
 test "urgent mail annoys nobody" {

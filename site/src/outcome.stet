@@ -24,8 +24,9 @@ pub fn outcome_of(office: Office) -> Outcome {
 
   // These two give a time of death, whatever became of the urgent mail.
   claim (result is :won | :late) == office.is_thread_dead()
+  claim if result == :won { office.ending == :cleared }
 
-  if office.ending == :died {
+  if office.has_thread_died() {
     return if Score(office).is_won() { :won } else { :late }
   }
 
@@ -34,7 +35,7 @@ pub fn outcome_of(office: Office) -> Outcome {
 
 // Returns the tick on which the thread died. The day may have gone on, for urgent mail.
 pub fn time_of_death(office: Office) -> Int {
-  proved require office.ending == :died
+  proved require office.is_thread_dead()
 
   // No mug mail was sent or delivered after that, and some was delivered just then.
   claim every id, message in office.post.sent {

@@ -1,5 +1,7 @@
 import ./clock { closing_time }
-import ./players { Hold, play_holds }
+import ./plan { Errand, Plan }
+import ./players { Hold, play_holds, play_plan }
+import ./worker { Seat }
 
 // The last replies are delivered on tick 298, while "Sign the lease" is still in the air.
 test "holding only urgent mail until 17:00 isn't blamed on the thread" {
@@ -8,7 +10,21 @@ test "holding only urgent mail until 17:00 isn't blamed on the thread" {
     Hold { from: 265, to: 297 },
     Hold { from: 298, to: closing_time },
   ]
-  expect outcome_of(play_holds(:monday, holds)) == :undelivered
+  expect outcome_of(play_holds(:monday, holds)) == :late
+}
+
+// Nobody answers Maud, and the letter isn't due until long after 17:00.
+test "urgent mail that's left at 17:00 loses the day, even if it isn't late" {
+  plan = Plan {
+    columns: 2,
+    seats: [Seat { person: :maud }, Seat { person: :gary }],
+    rugs: [],
+    errands: [Errand(10, 2000, :gary, :maud, "Next week's rota")],
+  }
+
+  office = play_plan(plan, [Hold { from: 20, to: closing_time }])
+  expect office.has_thread_died() and time_of_death(office) == 20
+  expect Score(office).late == 0 and Score(office).stars(:monday) == 0
 }
 
 // The last one is sent on tick 941, so it needs one more tick than the day has.

@@ -112,7 +112,7 @@ fn how_to_hold(office: Office) -> Text {
 }
 
 fn obituary(office: Office, replies: Str) -> Text {
-  proved require office.ending == :died
+  proved require office.is_thread_dead()
 
   "The thread died at {time_of_day(time_of_death(office))}, after {replies}."
 }

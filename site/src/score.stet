@@ -35,7 +35,8 @@ pub fn urgent_mail(office: Office) -> List<Urgent> {
   found
 }
 
-pub data Score { has_died: Bool, replies: Int, late: Int, held_ticks: Int }
+// The thread can die on a day that's never cleared, if urgent mail is left at 17:00.
+pub data Score { has_died: Bool, is_cleared: Bool, replies: Int, late: Int, held_ticks: Int }
 
 pub fn Score.new(office: Office) -> Score {
   // A day is won only if nobody is still writing, and all urgent mail arrived by its deadline.
@@ -54,7 +55,7 @@ pub fn Score.new(office: Office) -> Score {
 
   // And it's won whenever it should be. This goes by the plan, so mail that was never sent is late.
   claim result.is_won()
-    == (office.ending == :died and every index, errand in office.plan.errands {
+    == (office.ending == :cleared and every index, errand in office.plan.errands {
       errand.sent_at >= office.post.now
         or has_arrived_by(office, index, errand.sent_at + errand.allowed)
     })
@@ -74,7 +75,8 @@ pub fn Score.new(office: Office) -> Score {
   }
 
   Score {
-    has_died: office.ending == :died,
+    has_died: office.has_thread_died(),
+    is_cleared: office.ending == :cleared,
     replies: office.post.sent.count(message => message.kind is :reply(_)),
     late: urgent.count(letter => letter.is_late()),
     held_ticks: office.holds.count(is_held => is_held),
@@ -87,7 +89,7 @@ spec fn has_arrived_by(office: Office, errand: Size, deadline: Int) -> Bool {
   }
 }
 
-pub fn Score.is_won(self) -> Bool { @has_died and @late == 0 }
+pub fn Score.is_won(self) -> Bool { @is_cleared and @late == 0 }
 
 pub type Goal = win | few_replies | light_touch
 
