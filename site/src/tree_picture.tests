@@ -1,5 +1,5 @@
 import test_tabs { BoundingBox, BrowserTab, css, open_blank_tab, wait }
-import ./helpers { finish_day, start_day, win_monday, win_thursday }
+import ./helpers { finish_day, hold_between, hold_to_the_end, start_day, win_monday, win_thursday }
 
 with test_tabs
 
@@ -121,4 +121,37 @@ fn is_within(inner: BoundingBox, outer: BoundingBox) -> Bool {
     and outer.y <= inner.y
     and inner.x + inner.width <= outer.x + outer.width
     and inner.y + inner.height <= outer.y + outer.height
+}
+
+fn expect_clear_names(tab: BrowserTab) {
+  (names, faces) = (tab.bounding_boxes(css(".node .name")), tab.bounding_boxes(css(".node > g")))
+  picture = tab.bounding_box(css(".thread svg[role=img]"))
+  for index, name in names {
+    expect is_within(name, picture)
+    expect not names[..index].any(other => other.overlaps(name))
+    expect not faces.any(face => face.overlaps(name))
+  }
+}
+
+fn names_of(tab: BrowserTab) -> Text { tab.texts(css(".node .name")).join(" ") }
+
+test "the names in a small tree all show, and don't run into each other" {
+  set_time_limit(120s)
+  (width, height) = each((390, 844), (1280, 800))
+  tab = start_day("Monday")
+  tab.resize(width, height)
+  hold_to_the_end(tab, "10:00")
+  expect tab.count(css(".node")) == 12
+  expect names_of(tab) == "Maud Gary Kofi Inés Priya Gary Tom Maud Kofi Inés Dev Bea"
+  expect_clear_names(tab)
+}
+
+test "on a phone, a well-played Monday has all its names" {
+  set_time_limit(120s)
+  tab = start_day("Monday")
+  tab.resize(390, 844)
+  hold_between(tab, "9:30", "10:00")
+  finish_day(tab)
+  expect names_of(tab) == "Maud Gary Kofi Inés Priya Dev Bea"
+  expect_clear_names(tab)
 }
