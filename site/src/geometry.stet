@@ -8,6 +8,13 @@ const margin = 20.0
 pub data Point { x: F64, y: F64 }
 pub data Area { x: F64, y: F64, width: F64, height: F64 }
 
+pub fn Area.overlaps(self, other: Area) -> Bool {
+  @x < other.x + other.width
+    and other.x < @x + @width
+    and @y < other.y + other.height
+    and other.y < @y + @height
+}
+
 // Held mail hovers at these, measured from the middle of a desk. Urgent mail has the other side to
 // itself, so that it never covers a pile.
 const tray = Point { x: 46.0, y: -14.0 }

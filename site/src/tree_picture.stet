@@ -2,9 +2,11 @@
 import ./clock { ticks_per_hour, time_of_day }
 import ./face { Face, Mood }
 import ./family { Node }
-import ./geometry { Point }
+import ./geometry { Area, Point }
 import ./history
+import ./name_tags { Tag }
 import ./office { Office }
+import ./people { Person }
 
 const margin = 40.0
 const top = 6.0
@@ -44,6 +46,7 @@ pub view TreePicture(office: Office, nodes: [Node], selected: Size, width: F64, 
     (node.id, Point { x: @scale.x(office.post.sent[node.id].sent_at), y: @scale.y(node.row) })
   })
 
+  live names = name_places(office, nodes, @places, @scale)
   live lineage = family.ancestry(office.post, selected)
 
   <Hours last_tick={office.post.now} scale={@scale} width={width}/>
@@ -69,7 +72,7 @@ pub view TreePicture(office: Office, nodes: [Node], selected: Size, width: F64, 
       />
     }
     // These are for the pointer. The keyboard picks a message in the outline.
-    for node in nodes {
+    for index, node in nodes {
       <g
         role="presentation"
         class="node node-{node.id}"
@@ -79,6 +82,12 @@ pub view TreePicture(office: Office, nodes: [Node], selected: Size, width: F64, 
         on.click={on.select(node.id)}
       >
         <Medallion office={office} node={node} scale={@scale}/>
+        if @names[index] is some(name) {
+          <Name
+            person={author_of(office, node)}
+            y={name_tags.baseline_of(name) - @places[node.id].y}
+          />
+        }
       </g>
     }
   </svg>
@@ -105,16 +114,40 @@ view Backdrop(office: Office, scale: Scale) {
 }
 
 view Medallion(office: Office, node: Node, scale: Scale) {
-  person = office.plan.seats[office.post.sent[node.id].author].person
+  person = author_of(office, node)
   mood: Mood = if node.id == 0 { :calm } else if node.children == 0 { :annoyed } else { :furious }
 
   <g transform="scale({scale.radius / 32.0})">
     <circle r="32"/>
     <g transform="translate(0 2)"><Face person={person} mood={mood}/></g>
   </g>
-  if scale.row_height >= roomy_row {
-    <text class="name" y={scale.radius + 12.0}>{person.title}</text>
-  }
+}
+
+view Name(person: Person, y: F64) {
+  <text
+    class="name"
+    y={y}
+    textLength={name_tags.name_width(person)}
+    lengthAdjust="spacingAndGlyphs"
+  >
+    {person.title}
+  </text>
+}
+
+fn author_of(office: Office, node: Node) -> Person {
+  office.plan.seats[office.post.sent[node.id].author].person
+}
+
+fn name_places(
+  office: Office,
+  nodes: [Node],
+  places: Map<Size, Point>,
+  scale: Scale,
+) -> List<Area?> {
+  if scale.row_height < roomy_row { return List.filled(nodes.size, none) }
+  name_tags.place_names(
+    nodes.map(node => Tag(author_of(office, node), places[node.id], scale.radius))
+  )
 }
 
 // A line is thicker for each reply that came of it.

@@ -155,3 +155,30 @@ test "on a phone, a well-played Monday has all its names" {
   expect names_of(tab) == "Maud Gary Kofi Inés Priya Dev Bea"
   expect_clear_names(tab)
 }
+
+// A last hold that lasts until 17:00 squeezes a small tree's faces together.
+test "a crowded tree's names are clear at any size, and as Auto-reply is hidden" {
+  set_time_limit(120s)
+  (day, first_hold, from) = each(
+    ("Monday", none, "9:45"),
+    ("Monday", none, "10:10"),
+    ("Monday", some(("9:30", "10:00")), "11:29"),
+    ("Thursday", some(("9:01", "10:40")), "11:10"),
+  )
+  tab = start_day(day)
+  if first_hold is some((down, up)) { hold_between(tab, down, up) }
+  hold_to_the_end(tab, from)
+  for opening_width in [1280, 390] {
+    tab.resize(opening_width, 800)
+    tab.click("Urgent mail")
+    tab.click("Family tree")
+    for width in [320, 390, 900, 1280] {
+      tab.resize(width, 800)
+      expect_clear_names(tab)
+      if day != "Thursday" { continue }
+      tab.click("Hide Auto-reply")
+      expect_clear_names(tab)
+      tab.click("Hide Auto-reply")
+    }
+  }
+}
