@@ -113,6 +113,9 @@ hidden and 39 stay. Hiding those would mean giving up the rule about parents whi
 - The hours under the timeline are at least 8 pixels apart, so a narrow one labels every other hour.
 - The hours above a tree are whole and at least 10 pixels high when it's first shown, so a narrow
   tree may label fewer of them.
+- A tree of up to eight rows has a name below each face. One that would overlap another name, or
+  someone else's face, goes above its face, or is left out if there's no room there either. A name
+  has the same width in every font.
 - A tree's zoom buttons are in a row below its picture, so they never cover a face or a name.
 - Where a report says to hold until the red bundles turn blue, on a day with Auto-reply, it adds
   that Auto-reply's never does.
@@ -147,6 +150,9 @@ stars and times.
   Auto-reply's that nobody answered, and each reply that's left still hangs from the message that it
   answers. If the chosen message gets hidden, the one that it answered is chosen, and that one
   shows. Otherwise the choice stays.
+- **No name in a tree is placed over another name, or over someone else's face.** One that would be
+  clear with every name below its face stays there. That names and faces are drawn within the room
+  that's kept for them, and that a crowded name is moved where it can be, is only tested.
 - **A day is won exactly when** it ends with nobody writing and no mail left, and each urgent
   message that was planned for before then arrived by its deadline. It ends as soon as nobody is
   writing and no mail is left. A lost day earns no stars. A win earns one, another for keeping to
@@ -229,7 +235,7 @@ It's all in site/src, where a file's tests and styles are beside it.
 |-|-|
 | The rules | clock, message, post, people, worker, plan, office, score, button, records |
 | The five days and their words | week, floor_plans, solutions, script |
-| What's worked out for showing | geometry, traffic, history, family, hiding, coach, outcome, cues, looks |
+| What's worked out for showing | geometry, traffic, history, family, hiding, name_tags, coach, outcome, cues, looks |
 | What's worked out for replays | replay, moments |
 | The page's state | game, playback, saved, sound |
 | The views of play | app, header, briefing, goals, stage, floor, desk, face, envelopes, shouts, timeline, feed, hold_button |

@@ -58,25 +58,65 @@ pub fn Tag.new(person: Person, middle: Point, radius: F64) -> Tag {
 
 pub fn baseline_of(name: Area) -> F64 { name.y + ascent }
 
-// Returns the place of each tag's name, or none for one that's left out.
+// Returns the place of each tag's name: below its face, or else above it, or else none.
 pub fn place_names(tags: [Tag]) -> List<Area?> {
-  claim result.size == tags.size
+  claim result.size == tags.size and are_apart(result, tags) and do_clear_names_stay(result, tags)
 
-  // No name that shows overlaps another name, or someone else's face.
-  claim every index, place in result {
+  var places = List<Area?>()
+  for index, tag in tags {
+    invariant places.size == index and are_apart(places, tags) and do_clear_names_stay(places, tags)
+    invariant every other, place in places {
+      if place is some(name) { identical(name, tags[other].below) or is_spare(name, tags) }
+    }
+
+    above = Area { ..tag.below, y: tag.face.y - outline - tag.below.height }
+    if is_free(tag.below, index, tags, places) {
+      places.push(tag.below)
+    } else if is_free(above, index, tags, places) and is_spare(above, tags) {
+      places.push(above)
+    } else {
+      places.push(none)
+    }
+  }
+
+  places
+}
+
+fn is_free(name: Area, owner: Size, tags: [Tag], taken: [Area?]) -> Bool {
+  claim result
+    == ((every index, tag in tags { index == owner or not name.overlaps(tag.face) })
+      and every place in taken { not (place is some(other) and name.overlaps(other)) })
+
+  for index, tag in tags {
+    if index != owner and name.overlaps(tag.face) { return false }
+  }
+
+  not taken.any(place => place is some(other) and name.overlaps(other))
+}
+
+// A name that's moved has to stay in the picture, and out of every name's usual place.
+fn is_spare(name: Area, tags: [Tag]) -> Bool {
+  name.y >= 0.0 and not tags.any(tag => tag.below.overlaps(name))
+}
+
+// Whether no name that shows overlaps another name, or someone else's face.
+spec fn are_apart(places: [Area?], tags: [Tag]) -> Bool {
+  every index, place in places {
     every other, tag in tags {
       if other != index and place is some(name) {
-        not name.overlaps(tag.face) and not (result[other] is some(next) and name.overlaps(next))
+        not name.overlaps(tag.face)
+          and not (other < places.size and places[other] is some(next) and name.overlaps(next))
       }
     }
   }
+}
 
-  // A name stays below its face if it would be clear there with every other name below too.
-  claim every index, tag in tags {
-    identical(result[index], some(tag.below)) or any other, next in tags {
-      other != index and (tag.below.overlaps(next.face) or tag.below.overlaps(next.below))
+// Whether each name is below its face, unless it wouldn't be clear with every name there.
+spec fn do_clear_names_stay(places: [Area?], tags: [Tag]) -> Bool {
+  every index, place in places {
+    usual = tags[index].below
+    identical(place, some(usual)) or any other, tag in tags {
+      other != index and (usual.overlaps(tag.face) or usual.overlaps(tag.below))
     }
   }
-
-  tags.map(tag => some(tag.below))
 }
