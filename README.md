@@ -36,10 +36,10 @@ hands the focus to the pause button, so that Enter holds that one.
 - Holding Maud's message until the dots have faded makes urgent mail late, so no single hold that
   begins before it lands wins any day. On Monday and Tuesday, an urgent message goes out with hers
   at 9:00, and is due at 9:30.
-- **The thread dies** when its last mug mail is delivered, with nobody left writing. The report gives
-  that time exactly when it died, even if urgent mail is still held at 17:00. Such a day is lost, and
-  is stamped and reported like any whose thread died with mail late. If mug mail is left at 17:00,
-  or someone is writing, the thread hasn't died.
+- **The thread dies** when its last mug mail is delivered, with nobody left writing. The report
+  gives that time, even if urgent mail is still held at 17:00. Such a day is lost, and is stamped
+  and reported like any whose thread died with mail late. If mug mail is left at 17:00, or someone
+  is writing, the thread hasn't died, and the report gives no time.
 - **The day ends** once the thread has died and the urgent mail that was sent has arrived too, which
   may be later, or else at 17:00. Until then, pauses count and urgent mail can be late. Urgent mail
   that was planned for that moment or later is never sent.
@@ -83,23 +83,21 @@ tree shows, and never a figure, a star or a replay.
 - **On days with Auto-reply, each tree has a box, "Hide Auto-reply".** It takes Auto-reply's messages
   out of the picture and the outline, and says how many, as in "4 hidden". The rows that are left
   keep their order and close up. The picture's spoken label counts the messages that show.
-- **A message of Auto-reply's that someone answered stays,** and the words by the box say so. Every
-  reply in a tree has exactly one parent, the message that it answers. Without that message, a
-  person's reply would have no parent, or would hang from mail that they didn't answer.
+- **A message of Auto-reply's that someone answered stays,** so that every reply keeps its real
+  parent. The words by the box say so.
 - If the chosen message gets hidden, or a tree would open at a hidden one, the one that it answered
   is chosen instead. Unticking brings everything back, and leaves the choice alone.
 - The report's figures and the reader count the whole thread. So do a face's mood and ring, and a
   line's thickness.
 - The box starts unticked, and stays as it's left until the page is reloaded.
 
-**An open question for the owner:** should the answered ones go too? On Friday left alone, 27 are
-hidden and 39 stay. Hiding those would mean giving up the rule about parents while the box is ticked.
-
 ## What the screen shows
 
 - The page's title is always "Please Stop Replying All".
 - The preview says how many replies the whole day has if nobody steps in. With reduced motion it's a
   still picture, which shows every name and dot, and leaves out mail in the air that could hide one.
+- A briefing opens with its Start button in view, even where a small screen has to scroll past the
+  title and the preview for that.
 - The smallest screens are 320 by 568 and 667 by 320. During play, the whole floor, the whole button
   and the listed urgent mail show at once. The header shrinks for that, and the timeline gives way.
   On a short screen that's held sideways, so does the feed of replies.
@@ -107,6 +105,8 @@ hidden and 39 stay. Hiding those would mean giving up the rule about parents whi
   here" at once, and the rest may scroll. Choosing a moment scrolls back up to the floor.
 - The header says "Practice", "Replay" or "Example", in place of the title if there isn't room.
 - In a stopped replay or a count-in, nothing on the floor moves, ripples or fades.
+- In a count-in, mail in the air stays where it was, even over a name or a dot, so that the player
+  can see what's coming.
 - The count-in's digit stands beside the button, clear of the whole floor.
 - A held urgent letter leaves names, dots and piles clear, and no shout covers a rug's label.
 - The timeline's key shows wherever the timeline does, and explains its colors and its faces.
@@ -157,8 +157,9 @@ stars and times.
   message that was planned for before then arrived by its deadline. It ends as soon as nobody is
   writing and no mail is left. A lost day earns no stars. A win earns one, another for keeping to
   the day's limit on replies, and another for keeping to its limit on pauses.
-- **The thread counts as dead exactly when** nobody is writing and all its mail has been let through,
-  whatever became of the urgent mail. Mail that's delivered only because it's 17:00 doesn't count.
+- **The thread counts as dead exactly when** nobody is writing and all its mail has been let
+  through, whatever became of the urgent mail. Being delivered only because it's 17:00 doesn't
+  count.
 - **The thread's time of death is when its last mug mail was delivered.** None was sent later. That
   time is worked out only for a thread that's dead.
 - **The same pauses give the same office.** Two days on one floor plan are identical on every tick,
@@ -214,6 +215,7 @@ page is built.
   click doesn't hold it, each day played to three stars, the figures and drawings, the saved stars
   in one tab and in two, and the fit on small screens. The tests check when sounds are due, but not
   how they sound.
+- That a key or a finger which was already down pauses nothing, however a day or a count-in begins.
 - That the moments agree with the finished day's records, and that a day which is taken over three
   times equals one played from 9:00, both for generated pauses.
 - The replay's controls and the count-in, by keys, a mouse and a finger, and the practice report.

@@ -145,6 +145,19 @@ test "on a small screen, the office, the button and the urgent mail all show at 
   }
 }
 
+test "on the smallest screens, each briefing opens with its Start button in view" {
+  set_time_limit(120s)
+  (width, height) = each((320, 568), (667, 320))
+  tab = open_blank_tab()
+  tab.resize(width, height)
+  tab.visit("/")
+  for day in Day.all {
+    if day != :monday { tab.click(day.title) }
+    box = tab.bounding_box("Start {day.title}")
+    expect box.y >= 0.0 and box.y + box.height <= F64(height)
+  }
+}
+
 test "a finger holds the button too" {
   tab = open_blank_tab()
   tab.add_touch_screen()
