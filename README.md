@@ -151,8 +151,8 @@ stars and times.
   answers. If the chosen message gets hidden, the one that it answered is chosen, and that one
   shows. Otherwise the choice stays.
 - **No name in a tree is placed over another name, or over someone else's face.** One that would be
-  clear with every name below its face stays there. That names and faces are drawn within the room
-  that's kept for them, and that a crowded name is moved where it can be, is only tested.
+  clear with every name below its face stays there. Telling whether two boxes overlap, drawing each
+  name and face within its box, and moving a crowded name where there's room, are only tested.
 - **A day is won exactly when** it ends with nobody writing and no mail left, and each urgent
   message that was planned for before then arrived by its deadline. It ends as soon as nobody is
   writing and no mail is left. A lost day earns no stars. A win earns one, another for keeping to
