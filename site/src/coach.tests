@@ -1,3 +1,5 @@
+import test_tabs { css }
+import ./helpers { hold_between, start_day, wait_until }
 import ./week { Day }
 
 // Returns each new piece of advice on a Monday that's paused from tick 51 to `last_paused`.
@@ -36,4 +38,15 @@ test "when it says that it's safe, letting go sets nobody off" (day: Day, from: 
   writing = office.workers.count(worker => worker.draft is not none)
   office.tick(false)
   expect office.workers.count(worker => worker.draft is not none) == writing
+}
+
+test "the office is all quiet while only urgent mail is on its way, and then the day is over"
+    with test_tabs {
+  tab = start_day("Monday")
+  hold_between(tab, "9:30", "10:00")
+  wait_until(tab, "11:29")
+  expect tab.texts(css(".errand b")) == ["Sign the lease"] and tab.count(css(".flight, .pile")) == 0
+  expect tab.texts(css(".coach")) == ["All quiet."]
+  wait_until(tab, "11:30")
+  expect tab.texts(css(".coach")) == ["The day is over."]
 }

@@ -63,6 +63,24 @@ test "taking over and touching nothing gives the same day, with the same tree" {
   expect tab.texts(css(".thread")) == tree
 }
 
+test "a one-star win offers every way on, and would earn one star as practice too" {
+  set_time_limit(120s)
+  tab = start_day("Monday")
+  hold_between(tab, "10:00", "10:40")
+  hold_between(tab, "10:41", "11:20")
+  finish_day(tab)
+  expect tab.texts(css(".goals b")) == ["0 late", "11", "7.9 s"] and tab.count(css(".met")) == 1
+  expect tab.texts(css(".verdict button"))
+    == ["On to Tuesday", "Play Monday again", "Watch the replay", "Show me how"]
+
+  take_over_at(tab, 290)
+  expect clock_of(tab) == "11:25"
+  expect tab.texts(css(".coach")) == ["Get ready. Hold now to begin with the mail paused."]
+  finish_day(tab)
+  expect tab.texts(css(".story p"))
+    == ["The thread died at 11:28, after 11 replies.", "Practice. This would have earned one star."]
+}
+
 test "mail can be saved by taking over before it's due, and stays late after" {
   (tick, goals, stars, words) =
     each((120, "0 late, 6, 3.1 s", 3, "three"), (150, "1 late, 6, 4.6 s", 0, "no"))

@@ -1,6 +1,7 @@
 import test_tabs { BrowserTab, css, wait }
 import ./helpers {
-  clock_of, figures, hold_between, lose_monday, slider, start_day, take_over_button, what_shows,
+  clock_of, figures, hold_between, lose_monday, slider, start_day, take_over_button, wait_until,
+  what_shows,
 }
 
 with test_tabs
@@ -71,6 +72,21 @@ test "Space plays at the day's speed and stops, whatever has the focus, and paus
   expect clock_of(tab) == "9:40" and tab.is_visible("Play")
 }
 
+test "a replay plays on after its tab was hidden, and the time away counts as one long frame" {
+  set_time_limit(120s)
+  tab = lose_monday()
+  tab.click("Watch the replay")
+  expect tab.texts(css(".coach")) == ["Mail is getting through."]
+  tab.click("Play")
+  wait_until(tab, "9:10")
+  tab.hide()
+  wait(1m)
+  tab.show()
+  expect clock_of(tab) == "9:12" and tab.is_visible("Stop")
+  wait(1s)
+  expect clock_of(tab) == "9:22"
+}
+
 test "stopping between two ticks leaves the mail in the air where the slider would put it" {
   tab = watch_a_short_monday()
   flight = css(".flight:first-of-type")
@@ -93,6 +109,17 @@ test "Left and Right step a minute, and never past either end" {
     tab.type(slider, "{from}")
     tab.press_in(focused, key)
     expect tab.value(slider) == "{to}"
+  }
+}
+
+test "Right is left to the browser while Ctrl or Alt is down" {
+  set_time_limit(120s)
+  tab = lose_monday()
+  tab.click("Watch the replay")
+  tab.type(slider, "120")
+  for (key, time) in [("ctrl+right", "10:00"), ("alt+right", "10:00"), ("right", "10:01")] {
+    tab.press_in("Back to the report", key)
+    expect clock_of(tab) == time
   }
 }
 

@@ -1,5 +1,7 @@
 import test_tabs { BrowserTab, css, wait }
-import ./helpers { figures, hold_between, hold_space, start_day, wait_until, win_monday }
+import ./helpers {
+  figures, finish_day, hold_between, hold_space, start_day, wait_until, win_monday,
+}
 import ./players { Hold, play_holds }
 
 with test_tabs
@@ -12,6 +14,24 @@ test "a good Monday earns three stars, and leads on to Tuesday" {
   expect not tab.is_visible("Show me how")
   tab.click("On to Tuesday")
   expect tab.is_focused("Start Tuesday") and tab.is_visible("Do it with at most 12 replies")
+}
+
+test "a good Friday tells where the mug was, and leads on to no other day" {
+  set_time_limit(120s)
+  tab = start_day("Friday")
+  for (from, to) in [
+    ("9:22", "9:50"), ("10:02", "10:30"), ("11:35", "11:43"), ("12:57", "13:04"),
+    ("13:16", "13:40"), ("14:03", "14:37"), ("14:49", "15:17"),
+  ] {
+    hold_between(tab, from, to)
+  }
+
+  finish_day(tab)
+  expect tab.texts(css(".story p")) == [
+    "The thread died at 15:17, after 17 replies. The mug was in Maud's other hand. She has emailed everyone to say so.",
+  ]
+  expect tab.texts(css(".goals b")) == ["0 late", "17", "15.7 s"] and tab.count(css(".met")) == 3
+  expect tab.texts(css(".verdict button")) == ["Play Friday again", "Watch the replay"]
 }
 
 test "a heavy hand loses the third star" {

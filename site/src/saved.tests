@@ -1,5 +1,5 @@
 import test_tabs { css, open_tab, wait }
-import ./helpers { hold_space, start_day, win_monday }
+import ./helpers { finish_day, hold_between, hold_space, start_day, win_monday }
 
 with test_tabs
 
@@ -16,11 +16,39 @@ test "stars last through a reload and a worse try, and the page opens at the nex
   expect tab.is_visible("Start Tuesday") and tab.count(css(".floor .desk")) == 12
 }
 
+test "the page opens at the first day without stars, or at Monday once all have some" {
+  (stars, heading, day) = each(
+    (`{"monday":3,"tuesday":1,"thursday":2}`, "Day 3 of 5: Launch day", "Wednesday"),
+    (
+      `{"monday":3,"tuesday":1,"wednesday":1,"thursday":2,"friday":3}`,
+      "Day 1 of 5: Has anyone seen my mug?",
+      "Monday",
+    ),
+  )
+  tab = open_tab("/")
+  tab.store(:local, "records", "\{\"stars\":{stars}}")
+  tab.reload()
+  expect tab.texts(css(".briefing hgroup > *")).join(": ") == heading
+  expect tab.is_visible("Start {day}")
+}
+
 test "records that can't be read count as none" {
   tab = open_tab("/")
   tab.store(:local, "records", each(`{"stars":{"monday":9}}`, "mug"))
   tab.reload()
   expect tab.count(css("nav .lit")) == 0 and tab.is_visible("Start Monday")
+}
+
+test "a win replaces records that can't be read, and the old text is kept" {
+  tab = open_tab("/")
+  tab.store(:local, "records", "mug")
+  tab.close()
+
+  next_visit = start_day("Monday")
+  hold_between(next_visit, "9:30", "10:00")
+  finish_day(next_visit)
+  expect next_visit.stored(:local, "records") == `{"stars":{"monday":3}}`
+  expect next_visit.stored(:local, "records.unread") == "mug"
 }
 
 test "a worse win leaves a day's stars alone, and a better one raises them" {

@@ -1,4 +1,5 @@
-import test_tabs { css, open_blank_tab, wait }
+import test_tabs { css, open_blank_tab, open_tab, wait }
+import ./helpers { clock_of, finish_day, slider, wait_until }
 
 with test_tabs
 
@@ -23,4 +24,40 @@ test "each day's preview gives the whole day's replies, at first and later, movi
     wait(10s)
     expect tab.texts(css(".preview")) == ["Preview: {replies} replies if nobody steps in"]
   }
+}
+
+test "the preview begins again at 17:00, with no stamp or report, and saves nothing" {
+  set_time_limit(120s)
+  tab = open_tab("/")
+  tab.set_frame_rate(20)
+  expect clock_of(tab) == "10:25"
+
+  // The clock starts at the first frame.
+  wait(60ms)
+  for (delay, time) in [(39s, "16:55"), (1s, "9:05"), (2s, "9:25")] {
+    wait(delay)
+    expect clock_of(tab) == time and tab.count(css(".stamp, .report")) == 0
+  }
+
+  expect tab.is_visible("Start Monday") and tab.stored_keys(:local).is_empty()
+}
+
+test "with reduced motion, the preview is a still picture, and only it leaves out mail in the air" {
+  set_time_limit(120s)
+  tab = open_blank_tab()
+  tab.set_reduced_motion(true)
+  tab.visit("/")
+  tab.set_frame_rate(20)
+  for _ in 0..2 {
+    expect clock_of(tab) == "10:25" and tab.count(css(".flight")) == 10
+    wait(10s)
+  }
+
+  tab.click("Start Monday")
+  wait_until(tab, "10:25")
+  expect tab.count(css(".flight")) == 12
+  finish_day(tab)
+  tab.click("Watch the replay")
+  tab.type(slider, "170")
+  expect clock_of(tab) == "10:25" and tab.count(css(".flight")) == 12
 }
