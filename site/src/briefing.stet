@@ -5,7 +5,7 @@ import ./envelopes { Pile, UrgentLetter }
 import ./game
 import ./goals { Goals }
 import ./plan { Errand }
-import ./score { Urgent }
+import ./urgent { Urgent }
 import ./week { Day }
 import ./worker { Seat, Worker, calming_ticks }
 

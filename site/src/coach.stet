@@ -1,8 +1,8 @@
 // One sentence about what matters most right now.
 import ./clock { ticks_per_second, time_of_day }
 import ./office { Office }
-import ./score
 import ./traffic
+import ./urgent { urgent_mail }
 
 const all_clear = "It's safe to let go."
 
@@ -41,8 +41,7 @@ pub fn advice(office: Office, is_holding: Bool) -> Text {
 }
 
 fn has_pressing_mail(office: Office) -> Bool {
-  score.urgent_mail(office)
-    .any(urgent => not urgent.is_delivered and urgent.spare <= ticks_per_second)
+  urgent_mail(office).any(urgent => not urgent.is_delivered and urgent.spare <= ticks_per_second)
 }
 
 fn has_mug_mail_left(office: Office) -> Bool {

@@ -1,6 +1,7 @@
 // The things on a tick that are worth a sound.
 import ./office { Office }
 import ./score { Score }
+import ./urgent { urgent_mail }
 
 // A ping's pitch goes by its author's desk, so that a storm has a tune and a pause has none.
 pub type Cue =
@@ -28,7 +29,7 @@ pub fn cues_of(office: Office) -> List<Cue> {
     else => [:bundle]
   }
 
-  for urgent in score.urgent_mail(office) {
+  for urgent in urgent_mail(office) {
     if urgent.id < first_new { continue }
     if urgent.errand.sent_at == post.now { cues.push(:urgent_sent) }
     if urgent.is_delivered and not urgent.is_late() { cues.push(:on_time) }

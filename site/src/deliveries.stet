@@ -3,13 +3,13 @@ import fields
 import extra/data_table
 import ./clock { in_seconds, time_of_day }
 import ./office { Office }
-import ./score
+import ./urgent { urgent_mail }
 
 pub data Delivery { id: Int, subject: Text, route: Text, due: Int, spare: Int }
 pub Delivery is fields.Fields
 
 fn deliveries_of(office: Office) -> List<Delivery> {
-  score.urgent_mail(office).map(urgent => {
+  urgent_mail(office).map(urgent => {
     errand = urgent.errand
     Delivery {
       id: urgent.id,

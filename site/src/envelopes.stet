@@ -2,9 +2,9 @@
 import ./clock { in_seconds }
 import ./geometry
 import ./office { Office }
-import ./score { Urgent }
 import ./shouts { Shouts }
 import ./traffic
+import ./urgent { Urgent, urgent_mail }
 
 const envelope_shape = "M-14-9.5h28v19h-28ZM14-9.5L0 2L-14-9.5"
 const envelope_reach = 17.0
@@ -29,7 +29,7 @@ pub view Mail(office: Office, fraction: F64, is_still: Bool) {
   }
   <Flights office={office} fraction={fraction} is_still={is_still}/>
   <Shouts office={office}/>
-  for urgent in score.urgent_mail(office) {
+  for urgent in urgent_mail(office) {
     arrival = office.post.delivered_at.get(urgent.id) else office.post.now
     if office.post.now - arrival >= receipt_ticks { continue }
     if is_still and not office.post.has_landed(urgent.id) { continue }

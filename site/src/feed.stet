@@ -2,8 +2,8 @@
 import ./clock { in_seconds, time_of_day }
 import ./face { Portrait }
 import ./office { Office }
-import ./score { Urgent }
 import ./script
+import ./urgent { Urgent, urgent_mail }
 
 const latest_count = 10
 
@@ -11,7 +11,7 @@ const latest_count = 10
 const most_cards = 2
 
 pub view UrgentQueue(office: Office) {
-  live waiting = score.urgent_mail(office).filter(urgent => not urgent.is_delivered)
+  live waiting = urgent_mail(office).filter(urgent => not urgent.is_delivered)
 
   <section class="queue" aria-label="Urgent mail">
     if @waiting.is_empty() { <p class="none">"No urgent mail is waiting."</p> }

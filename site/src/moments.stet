@@ -4,7 +4,7 @@ import ./office { Office }
 import ./people { Person }
 import ./plan { Errand }
 import ./replay { Replay, was_paused }
-import ./score
+import ./urgent { urgent_mail }
 
 // `messages` is how much mug mail the next tick delivered, and `set_off` is whose dots that filled.
 pub type Event = late(errand: Errand) | letting_go(messages: Int, set_off: List<Person>)
@@ -20,7 +20,7 @@ pub fn moments_of(replay: Replay) -> List<Moment> {
     }
   }
 
-  late = score.urgent_mail(replay.offices[replay.last_tick()]).filter(urgent => urgent.is_late())
+  late = urgent_mail(replay.offices[replay.last_tick()]).filter(urgent => urgent.is_late())
   var found = List<Moment>()
   for tick in 0..replay.last_tick() {
     for urgent in late {

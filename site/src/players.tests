@@ -2,7 +2,7 @@
 import ./office { Office }
 import ./plan { Plan }
 import ./post { flight_ticks }
-import ./score
+import ./urgent { urgent_mail }
 import ./week { Day }
 
 pub data Hold { from: Int, to: Int }
@@ -37,7 +37,7 @@ pub fn holds_of(rhythm: [u8], from: Int = 0) -> List<Hold> {
 pub fn play_carefully(day: Day, from: Int = 30) -> Office {
   var office = Office(day.plan()), hands_off_until = from
   while office.ending is none {
-    if score.urgent_mail(office).any(urgent => not urgent.is_delivered and urgent.spare <= 10) {
+    if urgent_mail(office).any(urgent => not urgent.is_delivered and urgent.spare <= 10) {
       hands_off_until = max(hands_off_until, office.post.now + 6)
     }
 

@@ -5,7 +5,7 @@ import ./face { Face }
 import ./history { slot_ticks }
 import ./office { Office }
 import ./plan { Plan }
-import ./score
+import ./urgent { urgent_mail }
 
 const baseline = 46
 
@@ -71,7 +71,7 @@ view Replies(counts: [Int]) {
 
 // Each bar runs from when an urgent message is sent to when it's due.
 view Errands(office: Office) {
-  sent = score.urgent_mail(office)
+  sent = urgent_mail(office)
 
   for index, errand in office.plan.errands key index {
     urgent = sent.first_where(urgent => urgent.errand == errand)
