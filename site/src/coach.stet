@@ -11,7 +11,7 @@ pub fn advice(office: Office, is_holding: Bool) -> Text {
     every desk in 0..office.workers.size { not traffic.is_set_off(office, next, desk) }
   }
 
-  if office.ending is not none { return "The day is over." }
+  if office.is_over() { return "The day is over." }
   if is_holding and has_pressing_mail(office) { return "Let go! Urgent mail can't wait." }
 
   now = office.post.now

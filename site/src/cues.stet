@@ -16,7 +16,7 @@ pub type Cue =
 
 // Returns the cues for the tick that has just happened.
 pub fn cues_of(office: Office) -> List<Cue> {
-  if office.ending is not none {
+  if office.is_over() {
     return [if Score(office).is_won() { :won } else { :lost }]
   }
 

@@ -34,7 +34,6 @@ pub var ticks_to_count = 0
 pub live is_practice = @takeover is not none
 pub live is_in_play = @phase is :counting_in | :playing | :closing
 pub live is_holding = @phase is :counting_in | :playing and @button.is_down()
-pub live current_score = Score(@office)
 
 fn preview_of(chosen: Day) -> Office {
   var preview = Office(chosen.plan())
@@ -126,7 +125,7 @@ fn tick() {
   } else if @phase == :playing {
     play_tick(edit @office, edit @button)
     play_cues()
-    if @office.ending is none { return }
+    if not @office.is_over() { return }
     @phase = :closing
     if not @is_practice { keep_stars() }
   }
@@ -142,7 +141,7 @@ fn count_down() {
 fn keep_stars() {
   proved require @phase == :closing and @takeover is none
 
-  saved.keep_best(@day, @current_score.stars(@day))
+  saved.keep_best(@day, Score(@office).stars(@day))
 }
 
 fn play_cues() {
@@ -155,12 +154,12 @@ fn preview_tick() {
   proved require @phase == :briefing
 
   @office.tick(false)
-  if @office.ending is not none { @office = Office(@day.plan()) }
+  if @office.is_over() { @office = Office(@day.plan()) }
 }
 
 // The claims in app.stet leave no other way to move on a day that's being played.
 fn play_tick(edit played: Office, edit pause_button: Button) {
-  claim if old played.ending is none {
+  claim if not (old played).is_over() {
     played.holds == old played.holds + [(old pause_button).is_held_throughout()]
   }
 

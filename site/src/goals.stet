@@ -17,7 +17,7 @@ pub view Goals(day: Day, score: Score? = none, is_practice: Bool = false) {
           </span>
         }
         <span>{describe(goal, day)}</span>
-        if score is some(actual) { <b>{outcome(goal, actual)}</b> }
+        if score is some(actual) { <b>{figure(goal, actual)}</b> }
       </li>
     }
   </ul>
@@ -35,9 +35,9 @@ fn describe(goal: Goal, day: Day) -> Text {
   }
 }
 
-fn outcome(goal: Goal, score: Score) -> Text {
+fn figure(goal: Goal, score: Score) -> Text {
   match goal {
-    :win => if not score.has_died { "not ended" } else { "{score.late} late" }
+    :win => if score.outcome.died_at() is none { "not ended" } else { "{score.late} late" }
     :few_replies => "{score.replies}"
     :light_touch => in_seconds(score.held_ticks)
   }

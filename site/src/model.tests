@@ -1,7 +1,6 @@
 // A slow, plain version of the rules in README.md, which the game has to agree with on made-up
 // offices. It shares no code with the game, and keeps deadlines where the game counts down.
 import ./office { Office }
-import ./outcome { time_of_death }
 import ./people { Person }
 import ./plan { Errand, Plan, Rug }
 import ./score { Score }
@@ -139,7 +138,7 @@ fn expect_same_day(plan: Plan, rhythm: [u8], stays_down: Bool) {
     office.tick(is_paused)
     model.tick(is_paused)
     expect office.workers.map(worker => worker.marks) == model.clerks.map(clerk => clerk.dots)
-    expect (office.ending is not none) == model.is_over()
+    expect office.is_over() == model.is_over()
   }
 
   (post, letters) = (office.post, model.letters)
@@ -149,15 +148,14 @@ fn expect_same_day(plan: Plan, rhythm: [u8], stays_down: Bool) {
 
   ids = List<Size>.filled_by(letters.size, id => id)
   expect post.inboxes == model.desks().map(desk => ids.filter(id => letters[id].readers.has(desk)))
-  expect Score(office) == Score {
-    has_died: model.died_at is not none,
-    is_cleared: model.is_cleared,
-    replies: letters.count(letter => letter.parent is not none),
-    late: letters.count(letter => letter.due is some(due) and (letter.arrived_at else 0) > due),
-    held_ticks: holds[..min(holds.size, model.now)].count(is_held => is_held),
-  }
+  expect (office.ending == :cleared) == model.is_cleared
 
-  if model.died_at is some(time) { expect time_of_death(office) == time }
+  score = Score(office)
+  late = letters.count(letter => letter.due is some(due) and (letter.arrived_at else 0) > due)
+  expect score.outcome.died_at() == model.died_at
+  expect score.is_won() == (model.is_cleared and late == 0) and score.late == late
+  expect score.replies == letters.count(letter => letter.parent is not none)
+  expect score.held_ticks == holds[..min(holds.size, model.now)].count(is_held => is_held)
 }
 
 test "each day of the week agrees with the model" (day: Day, rhythm: List<u8>, stays_down: Bool) {

@@ -2,12 +2,12 @@
 import ./clock { closing_time, ticks_per_second }
 import ./message { Message }
 import ./plan { Plan }
-import ./post { Post, flight_ticks }
+import ./post { Post }
 import ./worker { Worker, has_read, has_worked }
 
-// A day ends as `cleared` once there's nothing to deliver and nobody has a reply to finish. The
-// thread itself may have died earlier, and with either ending: see `has_thread_died`.
-pub type Ending = cleared | outlasted_the_day
+// Why the clock stopped: there was nothing to deliver and nobody had a reply to finish, or else it
+// was 17:00. What that means for the thread and for the player is in outcome.stet.
+pub type Ending = cleared | out_of_time
 
 // `holds` says of each tick so far whether the mail was paused.
 pub type Office {
@@ -27,7 +27,7 @@ pub type Office {
   // A message takes a second to cross the office, and doesn't arrive during a pause. The only
   // exception is what's left at 17:00.
   claim every id, time in @post.delivered_at {
-    (@ending == :outlasted_the_day and time == closing_time)
+    (@ending == :out_of_time and time == closing_time)
       or (time >= @post.sent[id].sent_at + ticks_per_second and not @holds[time - 1])
   }
   // Only a pause makes it take any longer.
@@ -51,12 +51,12 @@ pub type Office {
   claim if @ending == :cleared {
     every worker in @workers { worker.draft is none }
   }
-  // The day ends as soon as it can, and is outlasted only if at 17:00 someone was writing, or some
-  // mail was in the air or being held.
+  // The day ends as soon as it can, and runs out of time only if at 17:00 someone was writing, or
+  // some mail was in the air or being held.
   claim if @ending is none {
     not @post.is_idle() or any worker in @workers { worker.draft is not none }
   }
-  claim if @ending == :outlasted_the_day {
+  claim if @ending == :out_of_time {
     @post.now == closing_time
       and ((any worker in @workers { worker.draft is not none })
         or (any message in @post.sent { message.sent_at + ticks_per_second > closing_time })
@@ -75,6 +75,8 @@ pub fn Office.new(plan: Plan) -> Office {
   send_errands(plan, edit post)
   Office { plan, post, workers: plan.seats.map(seat => Worker(seat)) }
 }
+
+pub fn Office.is_over(self) -> Bool { @ending is not none }
 
 pub fn Office.tick(edit self, is_paused: Bool) {
   claim never panics
@@ -192,31 +194,9 @@ pub fn Office.tick(edit self, is_paused: Bool) {
     @ending = :cleared
   } else if @post.now >= closing_time {
     @post.flush()
-    @ending = :outlasted_the_day
+    @ending = :out_of_time
   } else {
     send_errands(@plan, edit @post)
-  }
-}
-
-pub fn Office.has_thread_died(self) -> Bool {
-  claim result == @is_thread_dead()
-
-  // Mail is delivered in order, so only the last word needs a look.
-  last = @post.last_word()
-  time = @post.delivered_at.get(last) else return false
-  was_let_through = time >= @post.sent[last].sent_at + flight_ticks and not @holds[time - 1]
-  was_let_through and @workers.all(worker => worker.draft is none)
-}
-
-// Whether nobody is writing, and all the mug mail has crossed the office and been let through.
-// Being delivered because the office is closing doesn't count.
-pub spec fn Office.is_thread_dead(self) -> Bool {
-  (every worker in @workers { worker.draft is none }) and every id, message in @post.sent {
-    if message.is_in_thread() {
-      @post.delivered_at.get(id) is some(time)
-        and time >= message.sent_at + ticks_per_second
-        and not @holds[time - 1]
-    }
   }
 }
 
@@ -236,7 +216,7 @@ pub spec fn Office.has_mail_due(self, desk: Size) -> Bool {
 
 // Mail is read on every tick of the day, except for what's delivered because the office is closing.
 spec fn is_mail_read(before: Office, after: Office) -> Bool {
-  before.ending is none and after.ending != :outlasted_the_day
+  before.ending is none and after.ending != :out_of_time
 }
 
 spec fn are_answering_new_mail(workers: [Worker], post: Post) -> Bool {
@@ -344,7 +324,7 @@ fn send_errands(plan: Plan, edit post: Post) {
 // Returns the office at the end of a day on which the mail was never paused.
 pub fn left_alone(plan: Plan) -> Office {
   var office = Office(plan)
-  while office.ending is none { office.tick(false) }
+  while not office.is_over() { office.tick(false) }
   office
 }
 

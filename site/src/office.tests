@@ -17,7 +17,7 @@ fn trio(errands: List<Errand> = []) -> Office {
 
 // Runs up to and including the tick `until`.
 fn run(edit office: Office, until: Int, is_paused: Bool = false) {
-  while office.post.now < until and office.ending is none { office.tick(is_paused) }
+  while office.post.now < until and not office.is_over() { office.tick(is_paused) }
 }
 
 fn replies(office: Office) -> List<(Text, Int, Size)> {
@@ -53,7 +53,7 @@ test "urgent mail annoys nobody" {
 test "holding all day doesn't end the thread, and the mail is still delivered at closing" {
   var office = trio()
   run(edit office, 2000, is_paused: true)
-  expect office.ending == :outlasted_the_day and office.post.now == 960
+  expect office.ending == :out_of_time and office.post.now == 960
   expect office.post.inboxes == [[], [0], [0]] and replies(office).is_empty()
 }
 

@@ -1,6 +1,7 @@
 import ./clock { closing_time }
 import ./plan { Errand, Plan }
 import ./players { Hold, play_holds, play_plan }
+import ./score { Score }
 import ./worker { Seat }
 
 // The last replies are delivered on tick 298, while "Sign the lease" is still in the air.
@@ -10,7 +11,7 @@ test "holding only urgent mail until 17:00 isn't blamed on the thread" {
     Hold { from: 265, to: 297 },
     Hold { from: 298, to: closing_time },
   ]
-  expect outcome_of(play_holds(:monday, holds)) == :late
+  expect outcome_of(play_holds(:monday, holds)) == :lost_on_urgent_mail(298)
 }
 
 // Nobody answers Maud, and the letter isn't due until long after 17:00.
@@ -23,7 +24,7 @@ test "urgent mail that's left at 17:00 loses the day, even if it isn't late" {
   }
 
   office = play_plan(plan, [Hold { from: 20, to: closing_time }])
-  expect office.has_thread_died() and time_of_death(office) == 20
+  expect outcome_of(office) == :lost_on_urgent_mail(20)
   expect Score(office).late == 0 and Score(office).stars(:monday) == 0
 }
 

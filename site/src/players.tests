@@ -12,7 +12,7 @@ pub fn play_holds(day: Day, holds: [Hold]) -> Office { play_plan(day.plan(), hol
 
 pub fn play_plan(plan: Plan, holds: [Hold]) -> Office {
   var office = Office(plan)
-  while office.ending is none {
+  while not office.is_over() {
     office.tick(holds.any(hold => hold.from <= office.post.now < hold.to))
   }
 
@@ -36,7 +36,7 @@ pub fn holds_of(rhythm: [u8], from: Int = 0) -> List<Hold> {
 // and needs three tenths of a second to press again.
 pub fn play_carefully(day: Day, from: Int = 30) -> Office {
   var office = Office(day.plan()), hands_off_until = from
-  while office.ending is none {
+  while not office.is_over() {
     if urgent_mail(office).any(urgent => not urgent.is_delivered and urgent.spare <= 10) {
       hands_off_until = max(hands_off_until, office.post.now + 6)
     }

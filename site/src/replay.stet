@@ -18,7 +18,7 @@ pub fn Replay.new(day: Office) -> Replay {
 pub fn Replay.last_tick(self) -> Int { @offices.size - 1 }
 
 // Whether the mail was being held as the office reached its tick. The day's end lets everything go.
-pub fn was_paused(office: Office) -> Bool { office.ending is none and office.holds.last() == true }
+pub fn was_paused(office: Office) -> Bool { not office.is_over() and office.holds.last() == true }
 
 pub fn after_tick(office: Office, is_paused: Bool) -> Office {
   var next = copy office

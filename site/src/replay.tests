@@ -5,7 +5,7 @@ test "a replay has the office of every tick, as it was in play" (day: Day, rhyth
   holds = holds_of(rhythm)
   var office = Office(day.plan())
   var seen: List<Office> = [office]
-  while office.ending is none {
+  while not office.is_over() {
     office.tick(holds.any(hold => hold.from <= office.post.now < hold.to))
     seen.push(office)
   }
@@ -26,7 +26,7 @@ test "a day that's taken over again and again is the one that its pauses give fr
     tick = Int(attempt.at) % office.post.now
     fresh = holds_of(attempt.rhythm, from: tick)
     office = copy Replay(office).offices[tick]
-    while office.ending is none {
+    while not office.is_over() {
       office.tick(fresh.any(hold => hold.from <= office.post.now < hold.to))
     }
 

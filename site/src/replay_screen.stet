@@ -30,7 +30,7 @@ pub view ReplayScreen(replay: Replay) {
 }
 
 fn caption_of(office: Office) -> Str {
-  if office.ending is not none { return "The day is over." }
+  if office.is_over() { return "The day is over." }
   if was_paused(office) { "Mail is paused." } else { "Mail is getting through." }
 }
 

@@ -1,11 +1,11 @@
 // What the player sees once the day is over.
 import widgets/tabs
 import ./clock { time_of_day }
+import ./deliveries { Deliveries }
 import ./game
 import ./goals { Goals }
-import ./deliveries { Deliveries }
 import ./office { Office, left_alone }
-import ./outcome { outcome_of, time_of_death }
+import ./outcome { headline_of }
 import ./playback
 import ./score { Score }
 import ./solutions
@@ -64,7 +64,7 @@ view Verdict(day: Day, office: Office, is_practice: Bool) {
   <section class="verdict sheet" class.won={score.is_won()}>
     <div class="story">
       // The focus comes here and not to a button, which a late press of the space bar would click.
-      <h2 tabindex="-1" autofocus>{outcome_of(office).headline}</h2>
+      <h2 tabindex="-1" autofocus>{headline_of(score.outcome)}</h2>
       <p>{summary(day, office, score, is_practice: is_practice)}</p>
       if is_practice {
         <p class="practice">
@@ -92,10 +92,10 @@ view Verdict(day: Day, office: Office, is_practice: Bool) {
 fn summary(day: Day, office: Office, score: Score, is_practice: Bool = false) -> Text {
   replies = score.replies.with_noun("reply", "replies")
   late = score.late.with_noun("urgent message was", "urgent messages were")
-  (story, advice) = match outcome_of(office) {
-    :won if is_practice => return obituary(office, replies)
-    :won => return "{obituary(office, replies)} {day.epilogue()}"
-    :late => return "{obituary(office, replies)} But {late} late."
+  (story, advice) = match score.outcome {
+    :won(died_at) if is_practice => return obituary(died_at, replies)
+    :won(died_at) => return "{obituary(died_at, replies)} {day.epilogue()}"
+    :lost_on_urgent_mail(died_at) => return "{obituary(died_at, replies)} But {late} late."
     :still_replying => ("The thread outlasted the day, with {replies}.", how_to_hold(office))
     :undelivered => (
       "After {replies}, nobody was writing at 17:00, but mail was still waiting.",
@@ -111,8 +111,6 @@ fn how_to_hold(office: Office) -> Text {
   if office.plan.has_auto_reply() { "{advice} Auto-reply's never does." } else { advice }
 }
 
-fn obituary(office: Office, replies: Str) -> Text {
-  proved require office.is_thread_dead()
-
-  "The thread died at {time_of_day(time_of_death(office))}, after {replies}."
+fn obituary(died_at: Int, replies: Str) -> Text {
+  "The thread died at {time_of_day(died_at)}, after {replies}."
 }

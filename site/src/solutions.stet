@@ -23,7 +23,7 @@ pub fn solution(day: Day) -> List<Pause> {
 pub fn example(day: Day) -> Office {
   pauses = solution(day)
   var office = Office(day.plan())
-  while office.ending is none {
+  while not office.is_over() {
     office.tick(pauses.any(pause => pause.from <= office.post.now < pause.to))
   }
 

@@ -3,7 +3,7 @@ import ./clock { in_seconds, time_of_day }
 import ./floor { Floor }
 import ./game
 import ./office { Office, left_alone }
-import ./outcome { outcome_of }
+import ./outcome { Outcome, outcome_of, stamp_of }
 import ./score { Score }
 import ./timeline { Timeline }
 import ./week { Day }
@@ -24,7 +24,7 @@ pub view Stage(
     <Figures office={office}/>
     <div class="picture">
       <Floor office={office} tick_fraction={tick_fraction} is_still={game.is_still}/>
-      if game.phase == :closing { <Stamp/> }
+      if game.phase == :closing { <Stamp outcome={outcome_of(office)}/> }
     </div>
     <p class="coach">{caption}</p>
     <Timeline office={office}/>
@@ -58,8 +58,6 @@ view Forecast(day: Day) {
   </p>
 }
 
-view Stamp() {
-  <p class="stamp" class.won={game.current_score.is_won()} role="status">
-    {outcome_of(game.office).stamp}
-  </p>
+view Stamp(outcome: Outcome) {
+  <p class="stamp" class.won={outcome is :won(_)} role="status">{stamp_of(outcome)}</p>
 }

@@ -8,7 +8,7 @@ import ./script
 
 test "left alone, the storm rages until closing, and no work is late" {
   result = Score(play_holds(each(Day.all), []))
-  expect not result.has_died and result.replies > 100 and result.late == 0
+  expect result.outcome.died_at() is none and result.replies > 100 and result.late == 0
 }
 
 test "holding all day loses" {
@@ -40,7 +40,8 @@ test "the urgent mail at 9:00 changes nothing for a player who lets Maud's messa
   holds = holds_of(rhythm, from: flight_ticks)
   office = play_plan(plan, holds)
   without = play_plan(Plan { ..plan, errands: plan.errands[1..] }, holds)
-  expect Score(office) == Score(without) and thread_of(office) == thread_of(without)
+  expect Score(office) == Score(without) and office.ending == without.ending
+  expect thread_of(office) == thread_of(without)
 }
 
 test "a careful human hand can earn every star" {
