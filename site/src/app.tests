@@ -7,7 +7,7 @@ import ./week { Day }
 
 with test_tabs
 
-test "Monday's office shows who is where, with their tolerance and their marks" {
+test "Monday's office shows who is where, with their tolerance and their filled dots" {
   tab = start_day("Monday")
   expect tab.texts(css(".desk .name"))
     == ["Gary", "Priya", "Maud", "Tom", "Bea", "Kofi", "Inés", "Dev"]

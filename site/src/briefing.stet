@@ -26,7 +26,7 @@ view HowToPlay() {
   <ul aria-label="How to play">
     <li>
       <svg viewBox="-62 -54 124 124" aria-hidden="true">
-        <Desk worker={Worker(Seat { person: :kofi, marks: 2 })} is_away={false}/>
+        <Desk worker={Worker(Seat { person: :kofi, dots: 2 })} is_away={false}/>
       </svg>
       <p>
         <b>"Mug mail fills a dot. "</b>

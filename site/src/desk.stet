@@ -22,27 +22,28 @@ pub view Desk(worker: Worker, is_away: Bool) {
     <path class="laptop" d="M-18 22L-20 5Q-20 2-17 2H17Q20 2 20 5L18 22Z"/>
     if person == :maud { <MissingMug/> }
     <text class="name" y="39">{person.title}</text>
-    <Marks worker={worker}/>
+    <Dots worker={worker}/>
     if is_typing and worker.draft is some(draft) {
       <Typing done={1.0 - F64(draft.ticks_left) / F64(person.typing)}/>
     }
   </g>
 }
 
-// There's a dot for each interruption that they can take. The last mark shrinks as it fades.
-view Marks(worker: Worker) {
+// There's a dot for each interruption that they can take. The last that's filled shrinks as it
+// fades.
+view Dots(worker: Worker) {
   tolerance = worker.seat.person.tolerance
   fading = 1.0 - 0.7 * F64(worker.quiet_ticks) / F64(calming_ticks)
 
   for index in 0..tolerance {
     x = 17 * index - 17 * (tolerance - 1) / 2
     <circle class="slot" cx={x} cy="58" r="6.5"/>
-    if index < worker.marks {
+    if index < worker.dots {
       <circle
         class="mark"
         cx={x}
         cy="58"
-        r={if index + 1 == worker.marks { 6.5 * fading } else { 6.5 }}
+        r={if index + 1 == worker.dots { 6.5 * fading } else { 6.5 }}
       />
     }
   }

@@ -12,7 +12,7 @@ pub table Mood | brows: Str                       | mouth: Str {
 
 pub fn mood_of(worker: Worker) -> Mood {
   if worker.draft is not none { return :furious }
-  if worker.marks == 0 { return :calm }
+  if worker.dots == 0 { return :calm }
   if worker.is_on_edge() { :on_edge } else { :annoyed }
 }
 

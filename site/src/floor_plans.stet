@@ -8,14 +8,14 @@ import ./worker { Seat }
 pub const monday = Plan {
   columns: 4,
   seats: [
-    Seat { person: :gary, marks: 1 },
-    Seat { person: :priya, marks: 2 },
+    Seat { person: :gary, dots: 1 },
+    Seat { person: :priya, dots: 2 },
     Seat { person: :maud },
     Seat { person: :tom },
-    Seat { person: :bea, marks: 1, back_at: at(11) },
-    Seat { person: :kofi, marks: 2 },
-    Seat { person: :ines, marks: 3 },
-    Seat { person: :dev, marks: 1, back_at: at(11) },
+    Seat { person: :bea, dots: 1, back_at: at(11) },
+    Seat { person: :kofi, dots: 2 },
+    Seat { person: :ines, dots: 3 },
+    Seat { person: :dev, dots: 1, back_at: at(11) },
   ],
   rugs: [
     Rug { address: "sales", left: 0, top: 0, right: 2, bottom: 1 },
@@ -37,18 +37,18 @@ pub const monday = Plan {
 pub const tuesday = Plan {
   columns: 4,
   seats: [
-    Seat { person: :gary, marks: 1 },
-    Seat { person: :priya, marks: 2 },
-    Seat { person: :olga, marks: 1, back_at: at(11) },
-    Seat { person: :tom, marks: 1 },
-    Seat { person: :bea, marks: 1 },
+    Seat { person: :gary, dots: 1 },
+    Seat { person: :priya, dots: 2 },
+    Seat { person: :olga, dots: 1, back_at: at(11) },
+    Seat { person: :tom, dots: 1 },
+    Seat { person: :bea, dots: 1 },
     Seat { person: :maud },
-    Seat { person: :kofi, marks: 1 },
-    Seat { person: :dev, marks: 1, back_at: at(13) },
-    Seat { person: :hank, marks: 1, back_at: at(11) },
-    Seat { person: :ines, marks: 3 },
-    Seat { person: :zara, marks: 1, back_at: at(13) },
-    Seat { person: :ravi, marks: 2 },
+    Seat { person: :kofi, dots: 1 },
+    Seat { person: :dev, dots: 1, back_at: at(13) },
+    Seat { person: :hank, dots: 1, back_at: at(11) },
+    Seat { person: :ines, dots: 3 },
+    Seat { person: :zara, dots: 1, back_at: at(13) },
+    Seat { person: :ravi, dots: 2 },
   ],
   rugs: [
     Rug { address: "sales", left: 0, top: 0, right: 1, bottom: 2 },
@@ -73,23 +73,23 @@ pub const wednesday = Plan {
   columns: 6,
   seats: [
     Seat { person: :gary },
-    Seat { person: :priya, marks: 2 },
-    Seat { person: :olga, marks: 1, back_at: at(11) },
+    Seat { person: :priya, dots: 2 },
+    Seat { person: :olga, dots: 1, back_at: at(11) },
     Seat { person: :tom },
-    Seat { person: :yuki, marks: 2 },
-    Seat { person: :otto, marks: 1, back_at: at(14) },
-    Seat { person: :bea, marks: 1, back_at: at(12, minute: 30) },
+    Seat { person: :yuki, dots: 2 },
+    Seat { person: :otto, dots: 1, back_at: at(14) },
+    Seat { person: :bea, dots: 1, back_at: at(12, minute: 30) },
     Seat { person: :maud },
-    Seat { person: :sam, marks: 2 },
-    Seat { person: :kofi, marks: 2 },
-    Seat { person: :dev, marks: 1, back_at: at(12, minute: 30) },
-    Seat { person: :abe, marks: 2 },
-    Seat { person: :hank, marks: 1, back_at: at(11) },
-    Seat { person: :ines, marks: 1 },
-    Seat { person: :zara, marks: 1, back_at: at(14) },
-    Seat { person: :ravi, marks: 2 },
-    Seat { person: :lucia, marks: 2 },
-    Seat { person: :finn, marks: 1 },
+    Seat { person: :sam, dots: 2 },
+    Seat { person: :kofi, dots: 2 },
+    Seat { person: :dev, dots: 1, back_at: at(12, minute: 30) },
+    Seat { person: :abe, dots: 2 },
+    Seat { person: :hank, dots: 1, back_at: at(11) },
+    Seat { person: :ines, dots: 1 },
+    Seat { person: :zara, dots: 1, back_at: at(14) },
+    Seat { person: :ravi, dots: 2 },
+    Seat { person: :lucia, dots: 2 },
+    Seat { person: :finn, dots: 1 },
   ],
   rugs: [
     Rug { address: "sales", left: 0, top: 0, right: 2, bottom: 1 },
@@ -118,20 +118,20 @@ pub const thursday = Plan {
   columns: 5,
   seats: [
     Seat { person: :gary },
-    Seat { person: :priya, marks: 2 },
-    Seat { person: :olga, marks: 1, back_at: at(11) },
-    Seat { person: :tom, marks: 1, back_at: at(13, minute: 30) },
+    Seat { person: :priya, dots: 2 },
+    Seat { person: :olga, dots: 1, back_at: at(11) },
+    Seat { person: :tom, dots: 1, back_at: at(13, minute: 30) },
     Seat { person: :yuki },
     Seat { person: :bea },
     Seat { person: :maud },
-    Seat { person: :kofi, marks: 2 },
-    Seat { person: :dev, marks: 1 },
+    Seat { person: :kofi, dots: 2 },
+    Seat { person: :dev, dots: 1 },
     Seat { person: :robot },
-    Seat { person: :hank, marks: 1, back_at: at(11) },
-    Seat { person: :ines, marks: 3 },
-    Seat { person: :zara, marks: 1, back_at: at(13, minute: 30) },
-    Seat { person: :ravi, marks: 1 },
-    Seat { person: :lucia, marks: 1 },
+    Seat { person: :hank, dots: 1, back_at: at(11) },
+    Seat { person: :ines, dots: 3 },
+    Seat { person: :zara, dots: 1, back_at: at(13, minute: 30) },
+    Seat { person: :ravi, dots: 1 },
+    Seat { person: :lucia, dots: 1 },
   ],
   rugs: [
     Rug { address: "sales", left: 0, top: 0, right: 2, bottom: 1 },
@@ -155,29 +155,29 @@ pub const thursday = Plan {
 pub const friday = Plan {
   columns: 6,
   seats: [
-    Seat { person: :gary, marks: 1, back_at: at(14) },
-    Seat { person: :priya, marks: 2 },
-    Seat { person: :olga, marks: 1, back_at: at(11) },
-    Seat { person: :tom, marks: 1, back_at: at(12, minute: 30) },
-    Seat { person: :yuki, marks: 1 },
-    Seat { person: :otto, marks: 1, back_at: at(14) },
+    Seat { person: :gary, dots: 1, back_at: at(14) },
+    Seat { person: :priya, dots: 2 },
+    Seat { person: :olga, dots: 1, back_at: at(11) },
+    Seat { person: :tom, dots: 1, back_at: at(12, minute: 30) },
+    Seat { person: :yuki, dots: 1 },
+    Seat { person: :otto, dots: 1, back_at: at(14) },
     Seat { person: :bea },
     Seat { person: :maud },
-    Seat { person: :boss, marks: 1 },
-    Seat { person: :kofi, marks: 1 },
-    Seat { person: :dev, marks: 1 },
-    Seat { person: :abe, marks: 2 },
-    Seat { person: :hank, marks: 1, back_at: at(11) },
-    Seat { person: :ines, marks: 1 },
-    Seat { person: :zara, marks: 1, back_at: at(12, minute: 30) },
-    Seat { person: :ravi, marks: 1 },
-    Seat { person: :lucia, marks: 2 },
+    Seat { person: :boss, dots: 1 },
+    Seat { person: :kofi, dots: 1 },
+    Seat { person: :dev, dots: 1 },
+    Seat { person: :abe, dots: 2 },
+    Seat { person: :hank, dots: 1, back_at: at(11) },
+    Seat { person: :ines, dots: 1 },
+    Seat { person: :zara, dots: 1, back_at: at(12, minute: 30) },
+    Seat { person: :ravi, dots: 1 },
+    Seat { person: :lucia, dots: 2 },
     Seat { person: :finn },
-    Seat { person: :sam, marks: 2 },
-    Seat { person: :noor, marks: 2 },
+    Seat { person: :sam, dots: 2 },
+    Seat { person: :noor, dots: 2 },
     Seat { person: :cleo },
-    Seat { person: :wen, marks: 4 },
-    Seat { person: :mina, marks: 3 },
+    Seat { person: :wen, dots: 4 },
+    Seat { person: :mina, dots: 3 },
     Seat { person: :robot },
   ],
   rugs: [

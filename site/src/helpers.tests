@@ -95,13 +95,13 @@ pub fn lose_monday() -> BrowserTab {
   tab
 }
 
-// The words on the floor and round it, and how many there are of each mark.
+// The words on the floor and round it, and how many there are of each kind of shape.
 pub fn what_shows(tab: BrowserTab) -> List<Text> {
-  marks = [
+  shapes = [
     ".paused", ".mark", ".typing", ".flight", ".provoking", ".timeline rect", ".done", ".late",
   ]
   tab.texts(css(".figures, .floor, .queue, .feed"))
-    + marks.map(mark => "{mark}: {tab.count(css(mark))}")
+    + shapes.map(shape => "{shape}: {tab.count(css(shape))}")
 }
 
 // From a report, this begins the count-in.

@@ -28,7 +28,7 @@ type Model {
 }
 
 fn Model.new(plan: Plan) -> Model {
-  clerks = plan.seats.map(seat => Clerk { dots: seat.marks, fades_at: max(seat.back_at, 1) + 79 })
+  clerks = plan.seats.map(seat => Clerk { dots: seat.dots, fades_at: max(seat.back_at, 1) + 79 })
   var model = Model { plan, clerks }
   maud = model.desk_of(:maud)
   model.letters.push(Letter {
@@ -137,7 +137,7 @@ fn expect_same_day(plan: Plan, rhythm: [u8], stays_down: Bool) {
     is_paused = holds.get(model.now) else false
     office.tick(is_paused)
     model.tick(is_paused)
-    expect office.workers.map(worker => worker.marks) == model.clerks.map(clerk => clerk.dots)
+    expect office.workers.map(worker => worker.dots) == model.clerks.map(clerk => clerk.dots)
     expect office.is_over() == model.is_over()
   }
 
@@ -186,8 +186,8 @@ test "a made-up office agrees with the model" (
     if seats.any(seat => seat.person == hire.person) { continue }
 
     // Most start on edge, so that there's a storm to compare.
-    marks = hire.person.tolerance - 1 - hire.temper / 4 % hire.person.tolerance
-    seats.push(Seat { person: hire.person, marks, back_at: hire.back_at })
+    dots = hire.person.tolerance - 1 - hire.temper / 4 % hire.person.tolerance
+    seats.push(Seat { person: hire.person, dots, back_at: hire.back_at })
   }
 
   rugs = patches.map(patch => {

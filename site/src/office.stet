@@ -68,7 +68,7 @@ pub fn Office.new(plan: Plan) -> Office {
   claim result.plan == plan and result.post.now == 0 and result.ending is none
   claim plan.seats[result.post.sent[0].author].person == :maud
   claim every desk, seat in plan.seats {
-    result.workers[desk].marks == seat.marks and result.workers[desk].quiet_ticks == 0
+    result.workers[desk].dots == seat.dots and result.workers[desk].quiet_ticks == 0
   }
 
   var post = Post(plan.directory(), plan.seats.size, plan.desk_of(:maud))
@@ -84,11 +84,11 @@ pub fn Office.tick(edit self, is_paused: Bool) {
 
   // Nobody gets any crosser, or starts a reply, unless mail about the mug has just reached them.
   claim every desk in 0..@workers.size {
-    @workers[desk].marks <= old @workers[desk].marks or @post.has_new_mail(desk)
+    @workers[desk].dots <= old @workers[desk].dots or @post.has_new_mail(desk)
   }
 
-  // However large a bundle is, it leaves at most one mark.
-  claim every desk in 0..@workers.size { @workers[desk].marks <= old @workers[desk].marks + 1 }
+  // However large a bundle is, it fills at most one dot.
+  claim every desk in 0..@workers.size { @workers[desk].dots <= old @workers[desk].dots + 1 }
 
   // Mug mail reaches a desk exactly when some is due there and the mail isn't paused.
   claim every desk in 0..@workers.size {
@@ -99,13 +99,13 @@ pub fn Office.tick(edit self, is_paused: Bool) {
 
   // Even at 17:00, nothing else fills a dot.
   claim every desk, before in old @workers {
-    @workers[desk].marks <= before.marks or (not is_paused and (old self).has_mail_due(desk))
+    @workers[desk].dots <= before.dots or (not is_paused and (old self).has_mail_due(desk))
   }
 
   // Mug mail that reaches someone who isn't writing fills a dot, and their quiet starts over.
   claim every desk, before in old @workers {
     if is_mail_read(old self, self) and before.draft is none and @post.has_new_mail(desk) {
-      @workers[desk].marks == before.marks + 1
+      @workers[desk].dots == before.dots + 1
         and @workers[desk].quiet_ticks
           == if @post.now < before.seat.back_at or before.is_on_edge() { 0 } else { 1 }
     }
@@ -115,12 +115,12 @@ pub fn Office.tick(edit self, is_paused: Bool) {
   claim every desk, before in old @workers {
     if is_mail_read(old self, self) and before.draft is none and not @post.has_new_mail(desk) {
       after = @workers[desk]
-      if @post.now < before.seat.back_at or before.marks == 0 {
+      if @post.now < before.seat.back_at or before.dots == 0 {
         after == before
       } else if before.quiet_ticks + 1 >= 4 * ticks_per_second {
-        after.marks == before.marks - 1 and after.quiet_ticks == 0
+        after.dots == before.dots - 1 and after.quiet_ticks == 0
       } else {
-        after.marks == before.marks and after.quiet_ticks == before.quiet_ticks + 1
+        after.dots == before.dots and after.quiet_ticks == before.quiet_ticks + 1
       }
     }
   }
@@ -143,7 +143,7 @@ pub fn Office.tick(edit self, is_paused: Bool) {
       after = @workers[desk]
       if before.sends_at(old @post.now) == @post.now {
         @post.sent.has(Message { author: desk, kind: :reply(draft.parent), sent_at: @post.now })
-          and after.marks == 0
+          and after.dots == 0
       } else {
         after.draft?.parent == draft.parent
           and after.sends_at(@post.now) == before.sends_at(old @post.now)
@@ -156,9 +156,9 @@ pub fn Office.tick(edit self, is_paused: Bool) {
     if @post.sent[id].kind is :reply(parent) {
       author = @post.sent[id].author
       before = (old @workers)[author]
-      before.marks == before.seat.person.tolerance
+      before.dots == before.seat.person.tolerance
         and before.draft?.parent == parent
-        and @workers[author].marks == 0
+        and @workers[author].dots == 0
     }
   }
 

@@ -6,9 +6,9 @@ fn trio(errands: List<Errand> = []) -> Office {
   Office(Plan {
     columns: 3,
     seats: [
-      Seat { person: :maud, marks: 1 },
-      Seat { person: :gary, marks: 1 },
-      Seat { person: :dev, marks: 1 },
+      Seat { person: :maud, dots: 1 },
+      Seat { person: :gary, dots: 1 },
+      Seat { person: :dev, dots: 1 },
     ],
     rugs: [Rug { address: "all", left: 0, top: 0, right: 2, bottom: 0 }],
     errands,
@@ -40,14 +40,14 @@ test "the same two in a bundle are one interruption, and the thread dies" {
   run(edit office, 75, is_paused: true)
   run(edit office, 960)
   expect replies(office) == [("Gary", 45, 0), ("Dev", 51, 0)]
-  expect office.workers.map(worker => worker.marks) == [2, 1, 1]
+  expect office.workers.map(worker => worker.dots) == [2, 1, 1]
   expect office.ending == :cleared and office.post.now == 76
 }
 
 test "urgent mail annoys nobody" {
   var office = trio([Errand(5, 60, :gary, :maud, "Payroll")])
   run(edit office, 30)
-  expect office.post.inboxes[0] == [1] and office.workers[0].marks == trio().workers[0].marks
+  expect office.post.inboxes[0] == [1] and office.workers[0].dots == trio().workers[0].dots
 }
 
 test "holding all day doesn't end the thread, and the mail is still delivered at closing" {

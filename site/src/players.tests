@@ -56,7 +56,7 @@ fn is_worth_holding(office: Office) -> Bool {
     if worker.is_away(post.now) { continue }
     if worker.draft is not none { return true }
     is_target = pending.any(message => post.directory.is_for(message, desk))
-    if is_target and worker.is_on_edge() and worker.marks > 0 { return true }
+    if is_target and worker.is_on_edge() and worker.dots > 0 { return true }
   }
 
   false

@@ -35,17 +35,17 @@ test "the key explains the green bars and the faces" {
 }
 
 // By 10:30 the taxi's message was on time, the payroll is late, and Bea and Dev are still away.
-test "each kind of mark on the strip has an entry in the key" {
+test "each kind of shape on the strip has an entry in the key" {
   tab = start_day("Monday")
   wait(2.5s)
   hold_space(tab, 6.5s)
-  marks = [".replies", ".pause", ".errand:not(.done, .late)", ".done", ".late", ".face"]
-  for mark in marks {
-    expect tab.count(css(".timeline {mark}")) > 0 and tab.count(css(".key {mark}")) == 1
+  shapes = [".replies", ".pause", ".errand:not(.done, .late)", ".done", ".late", ".face"]
+  for shape in shapes {
+    expect tab.count(css(".timeline {shape}")) > 0 and tab.count(css(".key {shape}")) == 1
   }
 
   // The rest is the strip itself, its hours and its needle.
-  known = "{marks.join(", ")}, .latecomer, .track, text, .needle"
+  known = "{shapes.join(", ")}, .latecomer, .track, text, .needle"
   expect tab.count(css(".timeline > :not({known})")) == 0
 }
 

@@ -15,23 +15,23 @@ test "Gary answers the second interruption once, whatever comes while he types" 
   gary.read(7)
   gary.read(9)
   expect work_through(edit gary, 1, 200) == [(26, 7)]
-  expect gary.marks == 0
+  expect gary.dots == 0
 }
 
-test "a mark fades after four quiet seconds, which an interruption starts over" {
-  var ines = Worker(Seat { person: :ines, marks: 2 })
+test "a dot fades after four quiet seconds, which an interruption starts over" {
+  var ines = Worker(Seat { person: :ines, dots: 2 })
   _ = work_through(edit ines, 1, 79)
   ines.read(0)
   _ = work_through(edit ines, 80, 158)
-  expect ines.marks == 3
+  expect ines.dots == 3
   _ = work_through(edit ines, 159, 159)
-  expect ines.marks == 2
+  expect ines.dots == 2
   _ = work_through(edit ines, 160, 900)
-  expect ines.marks == 0
+  expect ines.dots == 0
 }
 
 test "someone who is away stays cross, and starts typing when they're back" {
-  var gary = Worker(Seat { person: :gary, marks: 1, back_at: 300 })
+  var gary = Worker(Seat { person: :gary, dots: 1, back_at: 300 })
   _ = work_through(edit gary, 1, 200)
   gary.read(3)
   expect work_through(edit gary, 201, 400) == [(325, 3)]
