@@ -235,9 +235,9 @@ It's all in site/src, where a file's tests and styles are beside it.
 
 | | |
 |-|-|
-| The rules | clock, message, post, people, worker, plan, office, urgent, score, button, records |
+| The rules | clock, message, post, people, worker, plan, office, pauses, urgent, score, button, records |
 | The five days and their words | week, floor_plans, solutions, script |
-| What's worked out for showing | geometry, traffic, history, family, hiding, name_tags, coach, outcome, cues, looks |
+| What's worked out for showing | geometry, traffic, family, hiding, name_tags, coach, outcome, cues, looks |
 | What's worked out for replays | replay, moments |
 | The page's state | game, playback, saved, sound |
 | The views of play | app, header, briefing, goals, stage, floor, desk, face, envelopes, shouts, timeline, feed, hold_button |

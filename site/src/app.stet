@@ -6,6 +6,7 @@ import ./feed { Feed, UrgentQueue }
 import ./game
 import ./header { Header }
 import ./hold_button { HoldButton }
+import ./pauses
 import ./playback
 import ./replay
 import ./replay_screen { ReplayScreen }
@@ -22,7 +23,7 @@ claim never uses office.Office.tick except [
   game.play_tick,
   game.preview_tick,
   game.preview_of,
-  office.left_alone,
+  pauses.left_alone,
   replay.Replay.new,
   solutions.example,
 ]

@@ -7,7 +7,7 @@ import ./urgent { urgent_mail }
 const all_clear = "It's safe to let go."
 
 pub fn advice(office: Office, is_holding: Bool) -> Text {
-  claim if result == all_clear and traffic.after_letting_go(office) returns next {
+  claim if result == all_clear and office.after_tick(false) returns next {
     every desk in 0..office.workers.size { not traffic.is_set_off(office, next, desk) }
   }
 

@@ -1,11 +1,12 @@
 import ./hiding
-import ./players { Hold, play_holds, play_rhythm }
+import ./pauses { Pause }
+import ./players { play_day, play_rhythm }
 import ./week { Day }
 
 // The four who are on edge answer the opener, and so do Bea and Dev when they get back. Messages 1,
 // 2, 7 and 10 are urgent.
 test "a well-played Monday is six replies to the opener" {
-  office = play_holds(:monday, [Hold { from: 50, to: 110 }, Hold { from: 280, to: 310 }])
+  office = play_day(:monday, [Pause { from: 50, to: 110 }, Pause { from: 280, to: 310 }])
   nodes = tree_of(office.post)
   expect nodes.map(node => node.id) == [0, 3, 4, 5, 6, 8, 9]
   expect nodes[1..].all(node => node.parent == 0 and node.descendants == 0)

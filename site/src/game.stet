@@ -3,7 +3,6 @@ import ./button { Button, Grip }
 import ./clock
 import ./cues
 import ./office { Office }
-import ./replay { after_tick }
 import ./saved
 import ./score { Score }
 import ./sound
@@ -160,11 +159,11 @@ fn preview_tick() {
 // The claims in app.stet leave no other way to move on a day that's being played.
 fn play_tick(edit played: Office, edit pause_button: Button) {
   claim if not (old played).is_over() {
-    played.holds == old played.holds + [(old pause_button).is_held_throughout()]
+    played.pause_log == old played.pause_log + [(old pause_button).is_held_throughout()]
   }
 
   // This is the step that a replay is made of.
-  claim identical(played, after_tick(old played, (old pause_button).is_held_throughout()))
+  claim identical(played, (old played).after_tick((old pause_button).is_held_throughout()))
 
   played.tick(pause_button.pauses_next_tick())
 }

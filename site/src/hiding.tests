@@ -1,9 +1,10 @@
-import ./players { Hold, play_holds, play_rhythm }
+import ./pauses { Pause }
+import ./players { play_day, play_rhythm }
 import ./week { Day }
 
 // Auto-reply wrote 1, 8 and 10, and Lucía and Ravi answered 1. It had rows -3 and 5 to itself.
 test "a message of Auto-reply's that someone answered stays, and the others go" {
-  office = play_holds(:thursday, [Hold { from: 120, to: 960 }])
+  office = play_day(:thursday, [Pause { from: 120, to: 960 }])
   nodes = tree_of(office)
   expect nodes.map(node => node.id)
     == [0, 1, 3, 4, 5, 6, 7, 9, 11, 12, 13, 14, 15, 16, 19, 20, 25, 26]

@@ -128,13 +128,13 @@ fn Model.tick(edit self, is_paused: Bool) {
 // Holds and lets go by turns, for as many ticks as each number says, and then leaves the button.
 // With `stays_down`, it's left held.
 fn expect_same_day(plan: Plan, rhythm: [u8], stays_down: Bool) {
-  var holds = List<Bool>()
-  for index, length in rhythm { holds.grow_by(length, index % 2 == 1) }
-  if stays_down { holds.grow_by(960, true) }
+  var pause_log = List<Bool>()
+  for index, length in rhythm { pause_log.grow_by(length, index % 2 == 1) }
+  if stays_down { pause_log.grow_by(960, true) }
 
   var office = Office(plan), model = Model(plan)
   while not model.is_over() {
-    is_paused = holds.get(model.now) else false
+    is_paused = pause_log.get(model.now) else false
     office.tick(is_paused)
     model.tick(is_paused)
     expect office.workers.map(worker => worker.dots) == model.clerks.map(clerk => clerk.dots)
@@ -155,7 +155,8 @@ fn expect_same_day(plan: Plan, rhythm: [u8], stays_down: Bool) {
   expect score.outcome.died_at() == model.died_at
   expect score.is_won() == (model.is_cleared and late == 0) and score.late == late
   expect score.replies == letters.count(letter => letter.parent is not none)
-  expect score.held_ticks == holds[..min(holds.size, model.now)].count(is_held => is_held)
+  expect score.held_ticks
+    == pause_log[..min(pause_log.size, model.now)].count(is_paused => is_paused)
 }
 
 test "each day of the week agrees with the model" (day: Day, rhythm: List<u8>, stays_down: Bool) {

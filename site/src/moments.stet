@@ -27,7 +27,7 @@ pub fn moments_of(replay: Replay) -> List<Moment> {
       if urgent.errand.due() == tick { found.push(Moment { tick, event: :late(urgent.errand) }) }
     }
 
-    if was_paused(replay.offices[tick]) and not replay.offices[tick + 1].holds[tick] {
+    if was_paused(replay.offices[tick]) and not replay.offices[tick + 1].pause_log[tick] {
       found.push(Moment { tick, event: letting_go(replay.offices[tick], replay.offices[tick + 1]) })
     }
   }

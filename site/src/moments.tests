@@ -1,10 +1,10 @@
 import ./clock { at, closing_time, time_of_day }
-import ./history
-import ./players { Hold, play_holds, play_rhythm }
+import ./pauses { Pause, pauses_in }
+import ./players { play_day, play_rhythm }
 import ./week { Day }
 
-fn listed(day: Day, holds: [(Int, Int)]) -> List<Text> {
-  office = play_holds(day, holds.map(((from, to)) => Hold { from, to }))
+fn listed(day: Day, spans: [(Int, Int)]) -> List<Text> {
+  office = play_day(day, spans.map(((from, to)) => Pause { from, to }))
   moments_of(Replay(office)).map(moment => "{time_of_day(moment.tick)} {moment.event.words()}")
 }
 
@@ -54,7 +54,7 @@ test "the moments agree with what was sent and delivered" (day: Day, rhythm: Lis
     }
   }
 
-  for pause in history.pauses(office.holds).filter(pause => pause.to < closing_time) {
+  for pause in pauses_in(office.pause_log).filter(pause => pause.to < closing_time) {
     var set_off = List<Person>()
     for desk, worker in office.workers {
       var answered = post.sent.filter(sent => sent.author == desk).filter_map(sent => sent.parent())

@@ -9,12 +9,12 @@ import ./worker { Worker, has_read, has_worked }
 // was 17:00. What that means for the thread and for the player is in outcome.stet.
 pub type Ending = cleared | out_of_time
 
-// `holds` says of each tick so far whether the mail was paused.
+// `pause_log` says of each tick so far whether the mail was paused.
 pub type Office {
   pub readonly plan: Plan,
   pub readonly post: Post,
   pub readonly workers: List<Worker>,
-  pub readonly holds: List<Bool> = [],
+  pub readonly pause_log: List<Bool> = [],
   pub readonly ending: Ending? = none,
 }
   claim @workers.size == @post.inboxes.size == @plan.seats.size
@@ -22,18 +22,18 @@ pub type Office {
   claim @plan.is_listed_in(@post.directory)
   // Whoever is writing is answering a message that has reached them, from a bundle that's new.
   claim are_answering_new_mail(@workers, @post)
-  claim @holds.size == @post.now <= closing_time
+  claim @pause_log.size == @post.now <= closing_time
   claim @ending is not none or @post.now < closing_time
   // A message takes a second to cross the office, and doesn't arrive during a pause. The only
   // exception is what's left at 17:00.
   claim every id, time in @post.delivered_at {
     (@ending == :out_of_time and time == closing_time)
-      or (time >= @post.sent[id].sent_at + ticks_per_second and not @holds[time - 1])
+      or (time >= @post.sent[id].sent_at + ticks_per_second and not @pause_log[time - 1])
   }
   // Only a pause makes it take any longer.
   claim every id, message in @post.sent {
-    every index, is_held in @holds {
-      if not is_held and message.sent_at + ticks_per_second <= index + 1 {
+    every index, is_paused in @pause_log {
+      if not is_paused and message.sent_at + ticks_per_second <= index + 1 {
         id < @post.delivered_at.size and @post.delivered_at[id] <= index + 1
       }
     }
@@ -60,7 +60,7 @@ pub type Office {
     @post.now == closing_time
       and ((any worker in @workers { worker.draft is not none })
         or (any message in @post.sent { message.sent_at + ticks_per_second > closing_time })
-        or (@holds[closing_time - 1] and @post.delivered_at.has(closing_time)))
+        or (@pause_log[closing_time - 1] and @post.delivered_at.has(closing_time)))
   }
 
 // The day begins as Maud asks about her mug.
@@ -169,7 +169,7 @@ pub fn Office.tick(edit self, is_paused: Bool) {
 
   // The record of pauses is true, and a day that's over stays as it was.
   claim if old @ending is none {
-    @holds == old @holds + [is_paused]
+    @pause_log == old @pause_log + [is_paused]
   } else {
     identical(self, old self)
   }
@@ -181,7 +181,7 @@ pub fn Office.tick(edit self, is_paused: Bool) {
   claim if not is_paused { @post.is_holding_nothing() }
 
   if @ending is not none { return }
-  @holds.push(is_paused)
+  @pause_log.push(is_paused)
   @post.tick(is_paused)
   prove every desk in 0..@workers.size {
     @post.has_new_mail(desk) == (not is_paused and (old self).has_mail_due(desk))
@@ -198,6 +198,13 @@ pub fn Office.tick(edit self, is_paused: Bool) {
   } else {
     send_errands(@plan, edit @post)
   }
+}
+
+// Returns the office one tick on, and leaves this one as it is.
+pub fn Office.after_tick(self, is_paused: Bool) -> Office {
+  var next = copy self
+  next.tick(is_paused)
+  next
 }
 
 // Whether this is mug mail that the desk has yet to get.
@@ -319,13 +326,6 @@ fn send_errands(plan: Plan, edit post: Post) {
     if errand.sent_at != post.now { continue }
     post.send_urgent(plan.desk_of(errand.from), plan.desk_of(errand.to), index)
   }
-}
-
-// Returns the office at the end of a day on which the mail was never paused.
-pub fn left_alone(plan: Plan) -> Office {
-  var office = Office(plan)
-  while not office.is_over() { office.tick(false) }
-  office
 }
 
 // An inbox has the delivered mail that the floor plan says it should, and no other.

@@ -79,7 +79,8 @@ fn has_thread_died(office: Office) -> Bool {
   post = office.post
   last = post.last_word()
   time = post.delivered_at.get(last) else return false
-  was_let_through = time >= post.sent[last].sent_at + flight_ticks and not office.holds[time - 1]
+  was_let_through =
+    time >= post.sent[last].sent_at + flight_ticks and not office.pause_log[time - 1]
   was_let_through and office.workers.all(worker => worker.draft is none)
 }
 
@@ -97,7 +98,7 @@ spec fn is_thread_dead(office: Office) -> Bool {
       if message.is_in_thread() {
         office.post.delivered_at.get(id) is some(time)
           and time >= message.sent_at + ticks_per_second
-          and not office.holds[time - 1]
+          and not office.pause_log[time - 1]
       }
     }
 }

@@ -1,35 +1,23 @@
 // Players for the tests. Each plays a day to its end, and returns the office as it's left.
 import ./office { Office }
-import ./plan { Plan }
+import ./pauses { Pause, play }
 import ./post { flight_ticks }
 import ./urgent { urgent_mail }
 import ./week { Day }
 
-pub data Hold { from: Int, to: Int }
-
-// Pauses the mail on the ticks after each `from`, up to and including its `to`.
-pub fn play_holds(day: Day, holds: [Hold]) -> Office { play_plan(day.plan(), holds) }
-
-pub fn play_plan(plan: Plan, holds: [Hold]) -> Office {
-  var office = Office(plan)
-  while not office.is_over() {
-    office.tick(holds.any(hold => hold.from <= office.post.now < hold.to))
-  }
-
-  office
-}
+pub fn play_day(day: Day, pauses: [Pause]) -> Office { play(day.plan(), pauses) }
 
 // Holds and lets go by turns, for as many ticks as each number says, and then leaves the button.
-pub fn play_rhythm(day: Day, rhythm: [u8]) -> Office { play_holds(day, holds_of(rhythm)) }
+pub fn play_rhythm(day: Day, rhythm: [u8]) -> Office { play_day(day, pauses_of(rhythm)) }
 
-pub fn holds_of(rhythm: [u8], from: Int = 0) -> List<Hold> {
-  var holds = List<Hold>(), now = from
+pub fn pauses_of(rhythm: [u8], from: Int = 0) -> List<Pause> {
+  var pauses = List<Pause>(), now = from
   for index, length in rhythm {
-    if index % 2 == 1 { holds.push(Hold { from: now, to: now + length }) }
+    if index % 2 == 1 { pauses.push(Pause { from: now, to: now + length }) }
     now += length
   }
 
-  holds
+  pauses
 }
 
 // Plays as the page advises, with a human's margins: it lets go half a second before a deadline,

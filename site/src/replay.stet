@@ -8,30 +8,26 @@ pub type Replay { pub readonly offices: List<Office> }
   claim @offices.size >= 1
 
 pub fn Replay.new(day: Office) -> Replay {
-  claim is_played(result.offices, day.plan, day.holds)
+  claim is_played(result.offices, day.plan, day.pause_log)
 
   var offices: List<Office> = [Office(day.plan)]
-  for tick, is_paused in day.holds { offices.push(after_tick(offices[tick], is_paused)) }
+  for tick, is_paused in day.pause_log { offices.push(offices[tick].after_tick(is_paused)) }
   Replay { offices }
 }
 
 pub fn Replay.last_tick(self) -> Int { @offices.size - 1 }
 
 // Whether the mail was being held as the office reached its tick. The day's end lets everything go.
-pub fn was_paused(office: Office) -> Bool { not office.is_over() and office.holds.last() == true }
-
-pub fn after_tick(office: Office, is_paused: Bool) -> Office {
-  var next = copy office
-  next.tick(is_paused)
-  next
+pub fn was_paused(office: Office) -> Bool {
+  not office.is_over() and office.pause_log.last() == true
 }
 
-// Whether these are the offices of a day that's played from 9:00, with these ticks paused.
-pub spec fn is_played(offices: [Office], plan: Plan, holds: [Bool]) -> Bool {
-  offices.size == holds.size + 1
+// Whether these are the offices of a day that's played from 9:00, with this log of pauses.
+pub spec fn is_played(offices: [Office], plan: Plan, log: [Bool]) -> Bool {
+  offices.size == log.size + 1
     and identical(offices[0], Office(plan))
-    and every tick, is_paused in holds {
-      identical(offices[tick + 1], after_tick(offices[tick], is_paused))
+    and every tick, is_paused in log {
+      identical(offices[tick + 1], offices[tick].after_tick(is_paused))
     }
 }
 
@@ -41,17 +37,17 @@ pub spec fn is_played(offices: [Office], plan: Plan, holds: [Bool]) -> Bool {
 pub proof fn same_pauses_give_the_same_office(
   plan: Plan,
   offices: [Office],
-  holds: [Bool],
+  log: [Bool],
   others: [Office],
-  other_holds: [Bool],
+  other_log: [Bool],
   tick: Size,
 ) {
-  require is_played(offices, plan, holds) and is_played(others, plan, other_holds)
-  require tick <= holds.size and tick <= other_holds.size
-  require every earlier in 0..tick { holds[earlier] == other_holds[earlier] }
+  require is_played(offices, plan, log) and is_played(others, plan, other_log)
+  require tick <= log.size and tick <= other_log.size
+  require every earlier in 0..tick { log[earlier] == other_log[earlier] }
   claim identical(offices[tick], others[tick])
 
   if tick > 0 {
-    same_pauses_give_the_same_office(plan, offices, holds, others, other_holds, tick - 1)
+    same_pauses_give_the_same_office(plan, offices, log, others, other_log, tick - 1)
   }
 }

@@ -1,12 +1,13 @@
-import ./players { Hold, holds_of, play_holds }
+import ./pauses { Pause, left_alone }
+import ./players { pauses_of, play_day }
 import ./week { Day }
 
 test "a replay has the office of every tick, as it was in play" (day: Day, rhythm: List<u8>) {
-  holds = holds_of(rhythm)
+  pauses = pauses_of(rhythm)
   var office = Office(day.plan())
   var seen: List<Office> = [office]
   while not office.is_over() {
-    office.tick(holds.any(hold => hold.from <= office.post.now < hold.to))
+    office.tick(pauses.any(pause => pause.from <= office.post.now < pause.to))
     seen.push(office)
   }
 
@@ -21,16 +22,16 @@ test "a day that's taken over again and again is the one that its pauses give fr
   day: Day,
   attempts: [Attempt; 3],
 ) {
-  var holds = List<Hold>(), office = play_holds(day, [])
+  var pauses = List<Pause>(), office = left_alone(day.plan())
   for attempt in attempts {
     tick = Int(attempt.at) % office.post.now
-    fresh = holds_of(attempt.rhythm, from: tick)
+    fresh = pauses_of(attempt.rhythm, from: tick)
     office = copy Replay(office).offices[tick]
     while not office.is_over() {
-      office.tick(fresh.any(hold => hold.from <= office.post.now < hold.to))
+      office.tick(fresh.any(pause => pause.from <= office.post.now < pause.to))
     }
 
-    holds = holds.map(hold => Hold { ..hold, to: min(hold.to, tick) }) + fresh
-    expect office == play_holds(day, holds)
+    pauses = pauses.map(pause => Pause { ..pause, to: min(pause.to, tick) }) + fresh
+    expect office == play_day(day, pauses)
   }
 }

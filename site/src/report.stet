@@ -4,8 +4,9 @@ import ./clock { time_of_day }
 import ./deliveries { Deliveries }
 import ./game
 import ./goals { Goals }
-import ./office { Office, left_alone }
+import ./office { Office }
 import ./outcome { headline_of }
+import ./pauses { left_alone }
 import ./playback
 import ./score { Score }
 import ./solutions

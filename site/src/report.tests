@@ -2,7 +2,8 @@ import test_tabs { BrowserTab, css, wait }
 import ./helpers {
   figures, finish_day, hold_between, hold_space, start_day, wait_until, win_monday,
 }
-import ./players { Hold, play_holds }
+import ./pauses { Pause, left_alone }
+import ./players { play_day }
 
 with test_tabs
 
@@ -182,7 +183,7 @@ test "whenever the report gives a time of death, that's when mug mail last arriv
   length: u8,
 ) {
   from = 260 + Int(delay) % 64
-  office = play_holds(:monday, [Hold { from: 60, to: 120 }, Hold { from, to: from + length }])
+  office = play_day(:monday, [Pause { from: 60, to: 120 }, Pause { from, to: from + length }])
   var last_arrival = 0
   for id, message in office.post.sent {
     if message.is_in_thread() {
@@ -218,7 +219,7 @@ test "holding Maud's message for less leaves nothing late, and the storm still c
 
 test "only on Thursday and Friday, the advice adds that Auto-reply's bundle never turns blue" {
   day = each(Day.all)
-  office = play_holds(day, [])
+  office = left_alone(day.plan())
   ending = if day is :thursday | :friday { "blue. Auto-reply's never does." } else { "blue." }
   expect summary(day, office, Score(office)).ends_with("until the red bundles turn {ending}")
 }

@@ -11,13 +11,13 @@ pub data Score { outcome: Outcome, replies: Int, late: Int, held_ticks: Int }
 pub fn Score.new(office: Office) -> Score {
   claim result.outcome == outcome_of(office)
   claim result.replies == office.post.sent.count(message => message.parent() is not none)
-  claim result.held_ticks == office.holds.count(is_held => is_held)
+  claim result.held_ticks == office.pause_log.count(is_paused => is_paused)
 
   Score {
     outcome: outcome_of(office),
     replies: office.post.sent.count(message => message.kind is :reply(_)),
     late: urgent_mail(office).count(urgent => urgent.is_late()),
-    held_ticks: office.holds.count(is_held => is_held),
+    held_ticks: office.pause_log.count(is_paused => is_paused),
   }
 }
 

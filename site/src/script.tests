@@ -1,5 +1,6 @@
 import ./family
-import ./players { play_holds, play_rhythm }
+import ./pauses { left_alone }
+import ./players { play_rhythm }
 import ./week { Day }
 
 test "what people say about themselves is true" (day: Day, rhythm: List<u8>) {
@@ -18,7 +19,7 @@ test "what people say about themselves is true" (day: Day, rhythm: List<u8>) {
 }
 
 test "a long thread goes from helpful to unhinged" {
-  office = play_holds(:monday, [])
+  office = left_alone(Day.monday.plan())
   expect line_of(office, 0) == opening and helpful.has(line_of(office, 3))
   said = family.tree_of(office.post).map(node => line_of(office, node.id))
   expect said[..20].all(line => not unhinged.has(line)) and said.any(line => unhinged.has(line))

@@ -1,9 +1,9 @@
 // A way to earn every star on each day. "Show me how" plays these, and they're the evidence for
 // the claim that the game can be won. After retuning a day, get new ones from `play_carefully` in
-// players.tests, with `history.pauses`.
+// players.tests, with `pauses_in`.
 import ./clock { ticks_per_second }
-import ./history { Pause }
 import ./office { Office }
+import ./pauses { Pause, pauses_in, play }
 import ./score { Score }
 import ./week { Day }
 
@@ -20,20 +20,12 @@ pub fn solution(day: Day) -> List<Pause> {
 }
 
 // Returns the office at the end of the day that the solution plays.
-pub fn example(day: Day) -> Office {
-  pauses = solution(day)
-  var office = Office(day.plan())
-  while not office.is_over() {
-    office.tick(pauses.any(pause => pause.from <= office.post.now < pause.to))
-  }
-
-  office
-}
+pub fn example(day: Day) -> Office { play(day.plan(), solution(day)) }
 
 // Whether each hold lasts at least 0.3 s, and comes at least that long after the one before.
 fn suits_a_human_hand(office: Office) -> Bool {
   var free_since = 0
-  for pause in history.pauses(office.holds) {
+  for pause in pauses_in(office.pause_log) {
     shortest = min(pause.from - free_since, pause.to - pause.from)
     if 10 * shortest < 3 * ticks_per_second { return false }
     free_since = pause.to

@@ -2,8 +2,9 @@
 import ./clock { in_seconds, time_of_day }
 import ./floor { Floor }
 import ./game
-import ./office { Office, left_alone }
+import ./office { Office }
 import ./outcome { Outcome, outcome_of, stamp_of }
+import ./pauses { left_alone }
 import ./score { Score }
 import ./timeline { Timeline }
 import ./week { Day }

@@ -2,19 +2,22 @@
 // are the urgent mail to come and the people who will be coming back.
 import ./clock { closing_time, ticks_per_hour, time_of_day }
 import ./face { Face }
-import ./history { slot_ticks }
 import ./office { Office }
+import ./pauses { pauses_in }
 import ./plan { Plan }
 import ./urgent { urgent_mail }
 
 const baseline = 46
+
+// The replies are counted in slots of this many ticks.
+const slot_ticks = 10
 
 fn percent(ticks: Int) -> F64 { 100.0 * F64(ticks) / F64(closing_time) }
 
 pub view Timeline(office: Office) {
   <svg class="timeline" role="img" aria-label="The day's replies, pauses and urgent mail">
     <rect class="track" width="100%" height={baseline} rx="6"/>
-    for pause in history.pauses(office.holds) {
+    for pause in pauses_in(office.pause_log) {
       <rect
         class="pause"
         x="{percent(pause.from)}%"
@@ -23,7 +26,7 @@ pub view Timeline(office: Office) {
       />
     }
     <Hours/>
-    <Replies counts={history.replies_by_slot(office)}/>
+    <Replies counts={replies_by_slot(office)}/>
     <Errands office={office}/>
     <Latecomers plan={office.plan} now={office.post.now}/>
     <rect class="needle" x="{percent(office.post.now)}%" y="-3" width="2.5" height={baseline + 6}/>
@@ -52,6 +55,16 @@ view Hours() {
   for tick in 0..=closing_time by ticks_per_hour {
     <text x="{percent(tick)}%" y={baseline + 15}>{time_of_day(tick)}</text>
   }
+}
+
+// Returns how many replies were sent in each slot of the day.
+fn replies_by_slot(office: Office) -> List<Int> {
+  var counts = List.filled(closing_time / slot_ticks, 0)
+  for message in office.post.sent {
+    if message.kind is :reply(_) { counts[(message.sent_at - 1) / slot_ticks] += 1 }
+  }
+
+  counts
 }
 
 view Replies(counts: [Int]) {

@@ -72,24 +72,18 @@ pub fn pile_size(office: Office, desk: Size) -> Int {
 pub fn has_red_pile(office: Office, desk: Size) -> Bool {
   // Letting go doesn't set off anyone whose pile is blue.
   claim if pile_size(office, desk) > 0 and not result {
-    if after_letting_go(office) returns next { not is_set_off(office, next, desk) }
+    if office.after_tick(false) returns next { not is_set_off(office, next, desk) }
   }
 
   // It does set off everyone whose pile is red, unless the office closes first.
   claim if result and office.post.now + 1 < closing_time {
-    if after_letting_go(office) returns next { is_set_off(office, next, desk) }
+    if office.after_tick(false) returns next { is_set_off(office, next, desk) }
   }
 
   office.workers[desk].is_on_edge() and pile_size(office, desk) > 0
 }
 
 // The claims about letting go ask the game itself, and not the dots that the code goes by.
-pub fn after_letting_go(office: Office) -> Office {
-  var next = copy office
-  next.tick(false)
-  next
-}
-
 pub spec fn is_set_off(before: Office, after: Office, desk: Size) -> Bool {
   before.workers[desk].draft is none and after.workers[desk].draft is not none
 }

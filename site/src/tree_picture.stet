@@ -3,9 +3,9 @@ import ./clock { ticks_per_hour, time_of_day }
 import ./face { Face, Mood }
 import ./family { Node }
 import ./geometry { Area, Point }
-import ./history
 import ./name_tags { Tag }
 import ./office { Office }
+import ./pauses { pauses_in }
 import ./people { Person }
 
 const margin = 40.0
@@ -104,7 +104,7 @@ view Hours(last_tick: Int, scale: Scale, width: F64) {
 }
 
 view Backdrop(office: Office, scale: Scale) {
-  for pause in history.pauses(office.holds) {
+  for pause in pauses_in(office.pause_log) {
     width = scale.x(pause.to) - scale.x(pause.from)
     <rect class="pause" x={scale.x(pause.from)} width={width} height={scale.height - 6.0}/>
   }

@@ -1,19 +1,20 @@
 import ./clock { at, closing_time }
 import ./family
 import ./office { Office }
-import ./players { Hold, holds_of, play_carefully, play_holds, play_plan }
+import ./pauses { Pause, left_alone, play }
+import ./players { pauses_of, play_carefully, play_day }
 import ./post { flight_ticks }
 import ./score { Score }
 import ./script
 
 test "left alone, the storm rages until closing, and no work is late" {
-  result = Score(play_holds(each(Day.all), []))
+  result = Score(left_alone(each(Day.all).plan()))
   expect result.outcome.died_at() is none and result.replies > 100 and result.late == 0
 }
 
 test "holding all day loses" {
   day = each(Day.all)
-  expect Score(play_holds(day, [Hold { from: 40, to: closing_time }])).stars(day) == 0
+  expect Score(play_day(day, [Pause { from: 40, to: closing_time }])).stars(day) == 0
 }
 
 // Nothing arrives before her message, so where such a hold begins changes only the time paused.
@@ -21,7 +22,7 @@ test "no single hold that begins before Maud's message lands wins any day" {
   set_time_limit(120s)
   day = each(Day.all)
   for to in flight_ticks..=closing_time {
-    expect not Score(play_holds(day, [Hold { from: to % flight_ticks, to }])).is_won()
+    expect not Score(play_day(day, [Pause { from: to % flight_ticks, to }])).is_won()
   }
 }
 
@@ -37,9 +38,9 @@ test "the urgent mail at 9:00 changes nothing for a player who lets Maud's messa
 ) {
   plan = each(Day.monday, Day.tuesday).plan()
   expect plan.errands[0].sent_at == 0 and plan.errands[0].due() == at(9, minute: 30)
-  holds = holds_of(rhythm, from: flight_ticks)
-  office = play_plan(plan, holds)
-  without = play_plan(Plan { ..plan, errands: plan.errands[1..] }, holds)
+  pauses = pauses_of(rhythm, from: flight_ticks)
+  office = play(plan, pauses)
+  without = play(Plan { ..plan, errands: plan.errands[1..] }, pauses)
   expect Score(office) == Score(without) and office.ending == without.ending
   expect thread_of(office) == thread_of(without)
 }
@@ -77,4 +78,4 @@ test "a storm in full swing can still be broken" {
 }
 
 // These totals were worked out by a separate model of the rules.
-expect Day.all.map(day => Score(play_holds(day, [])).replies) == [110, 147, 218, 263, 415]
+expect Day.all.map(day => Score(left_alone(day.plan())).replies) == [110, 147, 218, 263, 415]
