@@ -235,7 +235,7 @@ It's all in site/src, where a file's tests and styles are beside it.
 
 | | |
 |-|-|
-| The rules | clock, message, post, people, worker, plan, office, pauses, urgent, score, button, records |
+| The rules | clock, message, post, people, worker, plan, office, tick_rules, pauses, urgent, score, button, records |
 | The five days and their words | week, floor_plans, solutions, script |
 | What's worked out for showing | geometry, traffic, family, hiding, name_tags, coach, outcome, cues, looks |
 | What's worked out for replays | replay, moments |

@@ -3,6 +3,7 @@ import ./clock { closing_time, ticks_per_second }
 import ./message { Message }
 import ./plan { Plan }
 import ./post { Post }
+import ./tick_rules
 import ./worker { Worker, has_read, has_worked }
 
 // Why the clock stopped: there was nothing to deliver and nobody had a reply to finish, or else it
@@ -17,15 +18,16 @@ pub type Office {
   pub readonly pause_log: List<Bool> = [],
   pub readonly ending: Ending? = none,
 }
+  // Its parts agree with the plan, and with each other.
   claim @workers.size == @post.inboxes.size == @plan.seats.size
   claim every desk, seat in @plan.seats { @workers[desk].seat == seat }
   claim @plan.is_listed_in(@post.directory)
+  claim @pause_log.size == @post.now <= closing_time
   // Whoever is writing is answering a message that has reached them, from a bundle that's new.
   claim are_answering_new_mail(@workers, @post)
-  claim @pause_log.size == @post.now <= closing_time
-  claim @ending is not none or @post.now < closing_time
   // A message takes a second to cross the office, and doesn't arrive during a pause. The only
-  // exception is what's left at 17:00.
+  // exception is what's left at 17:00. These say `ticks_per_second`, and not `flight_ticks` as the
+  // code does, so that they'd catch a flight of any other length.
   claim every id, time in @post.delivered_at {
     (@ending == :out_of_time and time == closing_time)
       or (time >= @post.sent[id].sent_at + ticks_per_second and not @pause_log[time - 1])
@@ -46,7 +48,8 @@ pub type Office {
     }
   }
   claim has_only_planned_errands(@post, @plan)
-  // However the day ends, no mail is left undelivered.
+  // The day ends by 17:00, and however it ends, no mail is left undelivered.
+  claim @ending is not none or @post.now < closing_time
   claim @ending is none or @post.is_idle()
   claim if @ending == :cleared {
     every worker in @workers { worker.draft is none }
@@ -82,107 +85,27 @@ pub fn Office.tick(edit self, is_paused: Bool) {
   claim never panics
   claim terminates
 
-  // Nobody gets any crosser, or starts a reply, unless mail about the mug has just reached them.
-  claim every desk in 0..@workers.size {
-    @workers[desk].dots <= old @workers[desk].dots or @post.has_new_mail(desk)
-  }
+  // The button and the mail. Each of the rules here is spelled out in tick_rules.stet.
+  claim tick_rules.logs_the_pause(old self, self, is_paused)
+  claim tick_rules.keeps_what_was_sent(old self, self)
+  claim tick_rules.delivers_unless_paused(old self, self, is_paused)
+  claim tick_rules.brings_the_mug_mail_that_is_due(old self, self, is_paused)
 
-  // However large a bundle is, it fills at most one dot.
-  claim every desk in 0..@workers.size { @workers[desk].dots <= old @workers[desk].dots + 1 }
+  // The dots.
+  claim tick_rules.fills_a_dot_for_mug_mail(old self, self)
+  claim tick_rules.fills_no_other_dot(old self, self, is_paused)
+  claim tick_rules.fades_a_dot_in_quiet(old self, self)
 
-  // Mug mail reaches a desk exactly when some is due there and the mail isn't paused.
-  claim every desk in 0..@workers.size {
-    if is_mail_read(old self, self) {
-      @post.has_new_mail(desk) == (not is_paused and (old self).has_mail_due(desk))
-    }
-  }
+  // The replies.
+  claim tick_rules.starts_a_reply_at_full_dots(old self, self)
+  claim tick_rules.sends_each_reply_on_time(old self, self)
+  claim tick_rules.sends_no_other_reply(old self, self)
 
-  // Even at 17:00, nothing else fills a dot.
-  claim every desk, before in old @workers {
-    @workers[desk].dots <= before.dots or (not is_paused and (old self).has_mail_due(desk))
-  }
-
-  // Mug mail that reaches someone who isn't writing fills a dot, and their quiet starts over.
-  claim every desk, before in old @workers {
-    if is_mail_read(old self, self) and before.draft is none and @post.has_new_mail(desk) {
-      @workers[desk].dots == before.dots + 1
-        and @workers[desk].quiet_ticks
-          == if @post.now < before.seat.back_at or before.is_on_edge() { 0 } else { 1 }
-    }
-  }
-
-  // Without any, a dot fades for each four seconds that they spend at their desk.
-  claim every desk, before in old @workers {
-    if is_mail_read(old self, self) and before.draft is none and not @post.has_new_mail(desk) {
-      after = @workers[desk]
-      if @post.now < before.seat.back_at or before.dots == 0 {
-        after == before
-      } else if before.quiet_ticks + 1 >= 4 * ticks_per_second {
-        after.dots == before.dots - 1 and after.quiet_ticks == 0
-      } else {
-        after.dots == before.dots and after.quiet_ticks == before.quiet_ticks + 1
-      }
-    }
-  }
-
-  // When their dots fill, they start on a reply to the last mug mail that they got. It takes their
-  // typing time, counting from this tick, or from when they're back.
-  claim every desk, before in old @workers {
-    if is_mail_read(old self, self)
-        and before.draft is none
-        and @workers[desk].draft is some(draft) {
-      @post.is_last_mug_mail(desk, draft.parent)
-        and @workers[desk].sends_at(@post.now)
-          == max(@post.now, before.seat.back_at) + before.seat.person.typing - 1
-    }
-  }
-
-  // Nothing delays or changes that reply. When its tick comes it's sent, and their dots empty.
-  claim every desk, before in old @workers {
-    if old @ending is none and before.draft is some(draft) {
-      after = @workers[desk]
-      if before.sends_at(old @post.now) == @post.now {
-        @post.sent.has(Message { author: desk, kind: :reply(draft.parent), sent_at: @post.now })
-          and after.dots == 0
-      } else {
-        after.draft?.parent == draft.parent
-          and after.sends_at(@post.now) == before.sends_at(old @post.now)
-      }
-    }
-  }
-
-  // There are no other replies: each is from someone whose dots were full, and are now empty.
-  claim every id in old @post.sent.size..@post.sent.size {
-    if @post.sent[id].kind is :reply(parent) {
-      author = @post.sent[id].author
-      before = (old @workers)[author]
-      before.dots == before.seat.person.tolerance
-        and before.draft?.parent == parent
-        and @workers[author].dots == 0
-    }
-  }
-
-  // What has been sent is never dropped or changed.
-  claim @plan == old @plan
-  claim @post.sent.size >= old @post.sent.size
-  claim every id, message in old @post.sent { @post.sent[id] == message }
-
-  // The record of pauses is true, and a day that's over stays as it was.
-  claim if old @ending is none {
-    @pause_log == old @pause_log + [is_paused]
-  } else {
-    identical(self, old self)
-  }
-
-  // The button does what it says: nothing arrives while it's held, until the office closes.
-  claim if is_paused and @post.now < closing_time { @post.inboxes == old @post.inboxes }
-
-  // And once it's let go, nothing is kept waiting.
-  claim if not is_paused { @post.is_holding_nothing() }
-
-  if @ending is not none { return }
+  if @is_over() { return }
   @pause_log.push(is_paused)
   @post.tick(is_paused)
+
+  // This step is only here to help prove which desks get mug mail.
   prove every desk in 0..@workers.size {
     @post.has_new_mail(desk) == (not is_paused and (old self).has_mail_due(desk))
   }
@@ -219,11 +142,6 @@ pub spec fn Office.has_mail_due(self, desk: Size) -> Bool {
   any id, message in @post.sent {
     @is_on_its_way(id, desk) and message.sent_at + ticks_per_second <= @post.now + 1
   }
-}
-
-// Mail is read on every tick of the day, except for what's delivered because the office is closing.
-spec fn is_mail_read(before: Office, after: Office) -> Bool {
-  before.ending is none and after.ending != :out_of_time
 }
 
 spec fn are_answering_new_mail(workers: [Worker], post: Post) -> Bool {

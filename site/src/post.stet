@@ -2,7 +2,8 @@
 // nothing that uses it can break them.
 import ./message { Directory, Message }
 
-// How long a message takes to cross the office.
+// How long a message takes to cross the office. The rule is that it takes a second, so claims
+// outside this file say `ticks_per_second` instead, and would catch a mistake in this number.
 pub const flight_ticks = 20
 
 // Messages are delivered strictly in the order of `sent`, so `delivered_at` has a time for each of

@@ -69,7 +69,6 @@ pub spec fn Worker.answers_on(self, now: Int) -> Size? {
 // Takes in a bundle, of which `newest` is the last message. However many it has, it's one
 // interruption. Someone who is already writing doesn't look up.
 pub fn Worker.read(edit self, newest: Size) {
-  claim @dots == min(old @dots + 1, @seat.person.tolerance)
   claim has_read(old self, self, newest)
 
   if @draft is not none { return }
@@ -82,7 +81,6 @@ pub fn Worker.read(edit self, newest: Size) {
 
 // Spends a tick typing or calming down. If that finishes a reply, this returns its parent.
 pub fn Worker.work(edit self, now: Int) -> Size? {
-  claim @dots <= old @dots
   claim has_worked(old self, self, now) and result == (old self).answers_on(now)
 
   if @is_away(now) { return none }
