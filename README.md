@@ -239,7 +239,7 @@ It's all in site/src, where a file's tests and styles are beside it.
 | The five days and their words | week, floor_plans, solutions, script |
 | What's worked out for showing | geometry, traffic, family, hiding, name_tags, coach, outcome, cues, looks |
 | What's worked out for replays | replay, moments |
-| The page's state | game, playback, saved, sound |
+| The page's state | game, playback, frames, saved, sound |
 | The views of play | app, header, briefing, goals, stage, floor, desk, face, envelopes, shouts, timeline, feed, hold_button |
 | The views afterward | report, thread, tree_picture, outline, deliveries, replay_screen, moment_list |
 

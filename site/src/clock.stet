@@ -11,15 +11,6 @@ const opening_hour = 9
 // The office opens at 9:00, which is tick 0, and closes at 17:00.
 pub const closing_time = 8 * ticks_per_hour
 
-const tick_ms = 1000.0 / F64(ticks_per_second)
-
-// A hidden tab gets no frames, so a longer gap than this doesn't count in full.
-const longest_frame_ms = 200.0
-
-pub fn ticks_between_frames(earlier_ms: F64, later_ms: F64) -> F64 {
-  min(later_ms - earlier_ms, longest_frame_ms) / tick_ms
-}
-
 // Returns the tick at which the office clock shows this time.
 pub fn at(hour: Int, minute: Int = 0) -> Int {
   (hour - opening_hour) * ticks_per_hour + minute * ticks_per_hour / 60

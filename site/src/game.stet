@@ -2,6 +2,7 @@
 import ./button { Button, Grip }
 import ./clock
 import ./cues
+import ./frames { on_each_frame, take_ticks }
 import ./office { Office }
 import ./saved
 import ./score { Score }
@@ -21,8 +22,8 @@ pub var office = preview_of(saved.first_day_to_win())
 // How far the screen is between this tick and the next, from 0 to 1.
 pub var tick_fraction = 0.0
 
-// With reduced motion, the preview is a still picture.
-pub var is_still = false
+// With reduced motion, the preview is a picture that doesn't move.
+pub var is_motion_reduced = false
 
 var button = Button()
 
@@ -98,22 +99,21 @@ task release_on_blur {
   }
 }
 
-task keep_time {
-  run while @phase is :briefing | :counting_in | :playing
+task heed_reduced_motion {
+  run while @phase == :briefing
+
+  @is_motion_reduced = Window.matches_media("(prefers-reduced-motion: reduce)")
+}
+
+task run_office {
+  run while @phase is :counting_in | :playing or (@phase == :briefing and not @is_motion_reduced)
+
+  // A day gets none of the time that has passed since the preview's last frame.
   restart on @phase == :briefing
 
-  @is_still = @phase == :briefing and Window.matches_media("(prefers-reduced-motion: reduce)")
-  if @is_still { return }
-  var last_frame = await Window.next_frame()
-  loop {
-    now = await Window.next_frame()
-    @tick_fraction += clock.ticks_between_frames(last_frame, now)
-    last_frame = now
-    while @tick_fraction >= 1.0 {
-      @tick_fraction -= 1.0
-      tick()
-    }
-  }
+  await on_each_frame(passed => {
+    for _ in 0..take_ticks(edit @tick_fraction, passed) { tick() }
+  })
 }
 
 fn tick() {

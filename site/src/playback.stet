@@ -1,5 +1,6 @@
 // The replay that's being watched, and where it has got to. The player's own day stays in `game`.
 import ./clock { ticks_per_minute }
+import ./frames { on_each_frame, take_ticks }
 import ./game
 import ./office { Office }
 import ./replay { Replay }
@@ -36,18 +37,12 @@ pub fn play_or_stop() {
   if @is_playing or @is_at_end { stop() } else { @is_playing = true }
 }
 
-task keep_time {
+task run_replay {
   run while @is_playing and game.phase == :replay
 
-  var last_frame = await Window.next_frame()
-  loop {
-    now = await Window.next_frame()
-    @tick_fraction += clock.ticks_between_frames(last_frame, now)
-    last_frame = now
-    while @tick_fraction >= 1.0 {
-      @tick_fraction -= 1.0
-      @tick += 1
-      if @is_at_end { stop() }
-    }
-  }
+  await on_each_frame(passed => {
+    ticks = take_ticks(edit @tick_fraction, passed)
+    @tick = min(@tick + ticks, @last_tick)
+    if @is_at_end { stop() }
+  })
 }

@@ -24,7 +24,11 @@ pub view Stage(
   >
     <Figures office={office}/>
     <div class="picture">
-      <Floor office={office} tick_fraction={tick_fraction} is_still={game.is_still}/>
+      <Floor
+        office={office}
+        tick_fraction={tick_fraction}
+        is_still={game.phase == :briefing and game.is_motion_reduced}
+      />
       if game.phase == :closing { <Stamp outcome={outcome_of(office)}/> }
     </div>
     <p class="coach">{caption}</p>
