@@ -11,7 +11,7 @@ import ./playback
 import ./replay
 import ./replay_screen { ReplayScreen }
 import ./report { Report }
-import ./stage { Stage }
+import ./stage { Scene, Stage }
 import ./office
 import ./button
 import ./saved
@@ -59,6 +59,13 @@ view Page() {
 
 view Game() {
   live is_counting_in = game.phase == :counting_in
+  live scene: Scene = match game.phase {
+    :briefing => if game.is_motion_reduced { :preview_picture } else { :preview }
+    :counting_in => :stopped
+    :closing => :stamped
+    else => :running
+  }
+
   live advice: Text = match game.phase {
     :briefing => ""
     :counting_in => "Get ready. Hold now to begin with the mail paused."
@@ -67,9 +74,10 @@ view Game() {
 
   <main class="game">
     <Stage
+      day={game.day}
       office={game.office}
+      scene={@scene}
       tick_fraction={if @is_counting_in { 0.0 } else { game.tick_fraction }}
-      is_stopped={@is_counting_in}
       is_paused={game.is_holding}
       caption={@advice}
     />

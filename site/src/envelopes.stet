@@ -14,9 +14,8 @@ const tallest_pile = 6
 const ping_ticks = 14
 const receipt_ticks = 24
 
-// In a still picture nothing moves out of the way, so it leaves out mail in the air that could hide
-// a name or a dot.
-pub view Mail(office: Office, fraction: F64, is_still: Bool) {
+// With `keeps_names_clear`, this leaves out mail in the air that could hide a name or a dot.
+pub view Mail(office: Office, fraction: F64, keeps_names_clear: Bool) {
   for desk, worker in office.workers key desk {
     place = geometry.tray_at(office.plan, desk)
     <g class="tray tray-{worker.seat.person.name}" transform="translate({place.x} {place.y})">
@@ -27,12 +26,12 @@ pub view Mail(office: Office, fraction: F64, is_still: Bool) {
       <Ping office={office} desk={desk}/>
     </g>
   }
-  <Flights office={office} fraction={fraction} is_still={is_still}/>
+  <Flights office={office} fraction={fraction} keeps_names_clear={keeps_names_clear}/>
   <Shouts office={office}/>
   for urgent in urgent_mail(office) {
     arrival = office.post.delivered_at.get(urgent.id) else office.post.now
     if office.post.now - arrival >= receipt_ticks { continue }
-    if is_still and not office.post.has_landed(urgent.id) { continue }
+    if keeps_names_clear and not office.post.has_landed(urgent.id) { continue }
     place =
       traffic.flight_of(office, urgent.id, office.plan.desk_of(urgent.errand.to), fraction).place
     <g transform="translate({place.x} {place.y})"><UrgentLetter urgent={urgent}/></g>
@@ -40,9 +39,11 @@ pub view Mail(office: Office, fraction: F64, is_still: Bool) {
 }
 
 // A storm has over a hundred of these on every frame, so each is a single element.
-view Flights(office: Office, fraction: F64, is_still: Bool) {
+view Flights(office: Office, fraction: F64, keeps_names_clear: Bool) {
   for flight in traffic.flights(office, fraction) key (flight.id, flight.desk) {
-    if is_still and geometry.is_near_a_name(office.plan, flight.place, envelope_reach) { continue }
+    if keeps_names_clear and geometry.is_near_a_name(office.plan, flight.place, envelope_reach) {
+      continue
+    }
     <path
       class="envelope flight"
       d={envelope_shape}

@@ -5,7 +5,7 @@ import ./geometry
 import ./office { Office }
 import ./plan { Rug }
 
-pub view Floor(office: Office, tick_fraction: F64, is_still: Bool) {
+pub view Floor(office: Office, tick_fraction: F64, keeps_names_clear: Bool) {
   plan = office.plan
 
   <svg
@@ -22,7 +22,7 @@ pub view Floor(office: Office, tick_fraction: F64, is_still: Bool) {
         <Desk worker={worker} is_away={worker.is_away(office.post.now)}/>
       </g>
     }
-    <Mail office={office} fraction={tick_fraction} is_still={is_still}/>
+    <Mail office={office} fraction={tick_fraction} keeps_names_clear={keeps_names_clear}/>
   </svg>
 }
 

@@ -14,10 +14,11 @@ pub view ReplayScreen(replay: Replay) {
 
   <main class="replay">
     <Stage
+      day={game.day}
       office={office}
+      scene={if playback.is_playing { :running } else { :stopped }}
       tick_fraction={playback.tick_fraction}
       is_paused={was_paused(office)}
-      is_stopped={not playback.is_playing}
       caption={caption_of(office)}
     />
     <aside>
