@@ -1,24 +1,24 @@
 // A game in which the player pauses an office's mail to break up a reply-all storm.
 import ./briefing { Briefing }
+import ./button
 import ./clock { ticks_per_second }
 import ./coach
 import ./feed { Feed, UrgentQueue }
 import ./game
 import ./header { Header }
 import ./hold_button { HoldButton }
+import ./office
 import ./pauses
 import ./playback
 import ./replay
 import ./replay_screen { ReplayScreen }
 import ./report { Report }
-import ./stage { Scene, Stage }
-import ./office
-import ./button
 import ./saved
 import ./solutions
 import ./sound
+import ./stage { Scene, Stage }
 
-// A day in play can't move on without asking the button, and only the keys and HoldButton press it.
+// A day in play can't move on without asking the button.
 claim never uses office.Office.tick except [
   game.play_tick,
   game.preview_tick,
@@ -30,7 +30,9 @@ claim never uses office.Office.tick except [
 
 claim never uses button.Button.pauses_next_tick except [game.play_tick]
 claim never uses button.Button.forget_letting_go except [game.count_down]
-claim never uses button.Button.press except [press_key, HoldButton]
+
+// Only the space bar and the button on the screen can press it.
+claim never uses button.Button.press except [hold_by_space_bar, HoldButton]
 
 // Nothing else writes to the browser's storage, where the stars are kept.
 claim never uses Storage.set except [saved.keep_best, saved.toggle_mute]
@@ -45,8 +47,8 @@ view Page() {
     class="page light"
     class.in-play={game.is_in_play}
     class.compact={game.is_in_play or game.phase == :replay}
-    on.keydown={press_key(event)}
-    on.keyup={release_key(event)}
+    on.keydown={route_key_down(event)}
+    on.keyup={route_key_up(event)}
   >
     <Header/>
     match game.phase {
@@ -100,20 +102,19 @@ view CountIn() {
   <p class="count-in" role="status">{game.ticks_to_count.ceil_div(ticks_per_second)}</p>
 }
 
-// During play the space bar is the pause button, whatever has the focus.
-fn press_key(event: KeyEvent) {
-  if game.phase == :replay { replay_screen.press_key(event) }
-  if event.key != " " {
-    header.run_shortcut(event)
-    return
-  }
-
-  // A space bar that's still down from the game mustn't scroll the report away.
-  if game.is_in_play or event.repeat { event.prevent_default() }
-  if game.is_in_play { game.press_key(event) }
+// Every key that goes down comes here, whatever has the focus.
+fn route_key_down(event: KeyEvent) {
+  if game.phase == :replay { replay_screen.steer_by_key(event) }
+  if event.key == " " { hold_by_space_bar(event) } else { header.run_shortcut(event) }
 }
 
-fn release_key(event: KeyEvent) {
+fn hold_by_space_bar(event: KeyEvent) {
+  // A space bar that's still down from the game mustn't scroll the report away.
+  if game.is_in_play or event.repeat { event.prevent_default() }
+  if game.is_in_play { game.grip_with_key(event) }
+}
+
+fn route_key_up(event: KeyEvent) {
   if event.key == " " and (game.is_holding or game.phase == :replay) { event.prevent_default() }
   game.release(:key(event.key))
 }

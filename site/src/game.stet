@@ -87,7 +87,7 @@ pub fn release(grip: Grip) { @button.release(grip) }
 
 // A key that was down before the day or the count-in began goes on repeating, and mustn't take the
 // button that way.
-pub fn press_key(event: KeyEvent) {
+pub fn grip_with_key(event: KeyEvent) {
   if not event.repeat { press(:key(event.key)) }
 }
 

@@ -15,7 +15,7 @@ pub view HoldButton() {
     on.pointerup={game.release(:pointer(event.id))}
     on.pointercancel={game.release(:pointer(event.id))}
     on.contextmenu.prevent={}
-    on.keydown.enter.prevent={game.press_key(event)}
+    on.keydown.enter.prevent={game.grip_with_key(event)}
   >
     <Icon name={icons.pause}/>
     <span>

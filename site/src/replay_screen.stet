@@ -83,7 +83,7 @@ view Controls(office: Office) {
 }
 
 // These keys work whatever has the focus. The browser keeps its own, such as Alt and Left.
-pub fn press_key(event: KeyEvent) {
+pub fn steer_by_key(event: KeyEvent) {
   if event.alt or event.ctrl or event.meta { return }
   match event.key {
     " " => if not event.repeat { playback.play_or_stop() }
