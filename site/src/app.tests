@@ -1,7 +1,7 @@
 import test_tabs { css, open_blank_tab, open_tab, wait }
 import ./helpers {
-  figures, hold_button, hold_space, hold_to_the_end, start_day, take_over_button, win_monday,
-  win_thursday,
+  clock_of, figures, hold_button, hold_space, hold_to_the_end, open_on_touch_screen, start_day,
+  take_over_button, win_monday, win_thursday,
 }
 import ./week { Day }
 
@@ -23,13 +23,13 @@ test "the preview runs by itself, and a day still starts from nothing" {
   wait(60s)
   expect tab.has_text(css(".preview"), "if nobody steps in")
   tab.click("Start Monday")
-  expect figures(tab) == ["0", "0.0 s", "0"] and tab.texts(css("time")) == ["9:00"]
+  expect figures(tab) == ["0", "0.0 s", "0"] and clock_of(tab) == "9:00"
 }
 
 test "nobody reacts to the opener until the space bar lets it through" {
   tab = start_day("Monday")
   hold_space(tab, 3s)
-  expect figures(tab) == ["0", "3.0 s", "1"] and tab.texts(css("time")) == ["9:30"]
+  expect figures(tab) == ["0", "3.0 s", "1"] and clock_of(tab) == "9:30"
   expect tab.count(css(".tom .mark")) == 0 and tab.count(css(".typing")) == 0
   wait(100ms)
   expect tab.count(css(".tom .mark")) == 1
@@ -69,7 +69,7 @@ test "leaving the window lets go of the button" {
   expect tab.is_visible("Hold to pause")
 
   // The minute away counts as one long frame, which is a fifth of a second.
-  expect tab.texts(css("time")) == ["9:02"]
+  expect clock_of(tab) == "9:02"
 }
 
 test "changing the day in the middle of a hold leaves nothing held" {
@@ -159,9 +159,7 @@ test "on the smallest screens, each briefing opens with its Start button in view
 }
 
 test "a finger holds the button too" {
-  tab = open_blank_tab()
-  tab.add_touch_screen()
-  tab.visit("/")
+  tab = open_on_touch_screen()
   tab.tap("Start Monday")
   tab.finger_down(hold_button, 20.0, 20.0)
   tab.finger_move(hold_button, 20.0, -60.0)

@@ -1,5 +1,5 @@
-import test_tabs { BoundingBox, BrowserTab, css, open_blank_tab, wait }
-import ./helpers { start_day, wait_until }
+import test_tabs { BoundingBox, css, wait }
+import ./helpers { open_still_picture, start_day, wait_until }
 import ./week { Day }
 
 with test_tabs
@@ -64,13 +64,6 @@ test "no held urgent letter covers any name, dot or pile, or leaves the floor" {
       expect floor.x <= letter.x and letter.x + letter.width <= floor.x + floor.width
     }
   }
-}
-
-fn open_still_picture() -> BrowserTab {
-  tab = open_blank_tab()
-  tab.set_reduced_motion(true)
-  tab.visit("/")
-  tab
 }
 
 test "no letter hides Gary in Monday's still picture, or Kofi in Friday's" {

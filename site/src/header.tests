@@ -1,5 +1,5 @@
-import test_tabs { css, open_tab, wait }
-import ./helpers { figures, hold_space, start_day, win_monday }
+import test_tabs { open_tab, wait }
+import ./helpers { clock_of, figures, hold_space, start_day, win_monday }
 
 with test_tabs
 
@@ -12,7 +12,7 @@ test "R starts the day over, and the clock still runs at the same speed" {
   tab.click("Start the day over")
   expect figures(tab) == ["0", "0.0 s", "0"]
   wait(3s)
-  expect tab.texts(css("time")) == ["9:30"]
+  expect clock_of(tab) == "9:30"
 }
 
 test "starting over as the day closes doesn't bring up the old day's report" {

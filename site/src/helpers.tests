@@ -1,5 +1,6 @@
 // Steps that the page tests share.
-import test_tabs { BrowserTab, css, open_tab, wait }
+import test_tabs { BoundingBox, BrowserTab, css, open_blank_tab, open_tab, wait }
+import ./geometry { Point }
 
 pub const hold_button = "Hold to pause the mail"
 pub const slider = "Time of day"
@@ -14,10 +15,36 @@ pub fn start_day(day: Str) -> BrowserTab {
 
   // Sound needs Chromium, which is much slower than the simulated browser.
   tab.click("Mute")
+  pick_and_start(tab, day)
+  tab
+}
+
+// Plays a day's first tick, on a page that's already open.
+pub fn pick_and_start(tab: BrowserTab, day: Str) {
   tab.click(day)
   tab.click("Start {day}")
   wait(60ms)
+}
+
+pub fn open_on_touch_screen() -> BrowserTab {
+  tab = open_blank_tab()
+  tab.add_touch_screen()
+  tab.visit("/")
   tab
+}
+
+pub fn open_still_picture() -> BrowserTab {
+  tab = open_blank_tab()
+  tab.set_reduced_motion(true)
+  tab.visit("/")
+  tab
+}
+
+// Clicks as a real mouse does, on whatever is at that point of the target.
+pub fn click_at(tab: BrowserTab, target: Str, x: F64, y: F64) {
+  tab.point_at(target, x, y)
+  tab.pointer_down()
+  tab.pointer_up()
 }
 
 pub fn hold_space(tab: BrowserTab, time: Duration) {
@@ -109,4 +136,22 @@ pub fn take_over_at(tab: BrowserTab, tick: Int) {
   tab.click("Watch the replay")
   tab.type(slider, "{tick}")
   tab.click(take_over_button)
+}
+
+// The author and time of the message that's chosen in a tree.
+pub fn chosen(tab: BrowserTab) -> Text { tab.texts(css(".message :is(b, small)")).join(" ") }
+
+// Where a face is in a tree, in the drawing's units.
+pub fn place_of(tab: BrowserTab, face: Str) -> Point {
+  transform = tab.attribute(face, "transform") else panic("no place")
+  words = transform.replace("translate(", "").replace(")", "").words().list()
+  [x, y] = words.filter_map(word => word.to_float()) else panic("not a place: {transform}")
+  Point { x, y }
+}
+
+pub fn is_inside(inner: BoundingBox, outer: BoundingBox) -> Bool {
+  outer.x <= inner.x
+    and inner.x + inner.width <= outer.x + outer.width
+    and outer.y <= inner.y
+    and inner.y + inner.height <= outer.y + outer.height
 }

@@ -1,35 +1,29 @@
 // The box that hides Auto-reply, in the report's trees.
-import test_tabs { BrowserTab, css, open_blank_tab, wait }
-import ./helpers { clock_of, figures, finish_day, hold_to_the_end, slider, start_day, win_thursday }
+import test_tabs { BrowserTab, css, wait }
+import ./geometry { Point }
+import ./helpers {
+  chosen, click_at, clock_of, figures, finish_day, hold_to_the_end, open_on_touch_screen,
+  pick_and_start, place_of, slider, start_day, win_thursday,
+}
 
 with test_tabs
 
 const box = "Hide Auto-reply"
 const outline_box = "Show as an outline"
 
-fn play_again(tab: BrowserTab, day: Str) {
-  tab.click(day)
-  tab.click("Start {day}")
-  wait(60ms)
-}
-
 fn faces(tab: BrowserTab) -> Int { tab.count(css(".node")) }
 fn hidden_count(tab: BrowserTab) -> Text { tab.texts(css(".hidden-count")).join("") }
-fn chosen(tab: BrowserTab) -> Text { tab.texts(css(".message :is(b, small)")).join(" ") }
 fn spoken_label(tab: BrowserTab) -> Text { tab.name_of(css(".thread svg[role=img]")) }
 
-fn places(tab: BrowserTab) -> List<Text> {
-  List.filled_by(faces(tab), index => {
-    tab.attribute(css(":nth-child({index + 1} of .node)"), "transform") else panic("no place")
-  })
+fn places(tab: BrowserTab) -> List<Point> {
+  List.filled_by(faces(tab), index => place_of(tab, css(":nth-child({index + 1} of .node)")))
 }
 
 // Returns the height at which each row of faces is drawn, from the top.
 fn rows(tab: BrowserTab) -> List<F64> {
   var heights = List<F64>()
   for place in places(tab) {
-    height = place.replace(")", "").cut(' ').1?.to_float() else panic("no height")
-    if not heights.has(height) { heights.push(height) }
+    if not heights.has(place.y) { heights.push(place.y) }
   }
 
   heights.sort_with((a, b) => a < b)
@@ -97,16 +91,16 @@ test "the box stays as it was left through other days, until the page is reloade
   tab.click(box)
   expect hidden_count(tab) == "1 hidden" and faces(tab) == 13 and chosen(tab) == "Otto 14:26"
 
-  play_again(tab, "Monday")
+  pick_and_start(tab, "Monday")
   finish_day(tab)
   expect faces(tab) == 111 and tab.is_visible(outline_box) and not tab.is_visible(box)
 
-  play_again(tab, "Friday")
+  pick_and_start(tab, "Friday")
   hold_to_the_end(tab, "9:11")
   expect tab.is_visible(box) and tab.is_checked(box) and faces(tab) == 13
 
   tab.reload()
-  play_again(tab, "Friday")
+  pick_and_start(tab, "Friday")
   hold_to_the_end(tab, "9:11")
   expect not tab.is_checked(box) and faces(tab) == 14
 }
@@ -174,9 +168,7 @@ test "the keys tick the box, and the outline goes on from the message that's the
 
 test "a mouse and a finger each tick the box by its words, and untick it" {
   set_time_limit(120s)
-  tab = open_blank_tab()
-  tab.add_touch_screen()
-  tab.visit("/")
+  tab = open_on_touch_screen()
   tab.resize(320, 568)
   tab.tap("Thursday")
   tab.tap("Start Thursday")
@@ -185,9 +177,7 @@ test "a mouse and a finger each tick the box by its words, and untick it" {
   tab.focus(box)
   expect tab.bounding_box(words).height >= 24.0
   for count in ["32 hidden", ""] {
-    tab.point_at(words, 80.0, 10.0)
-    tab.pointer_down()
-    tab.pointer_up()
+    click_at(tab, words, 80.0, 10.0)
     expect hidden_count(tab) == count
   }
 

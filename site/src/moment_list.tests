@@ -19,14 +19,14 @@ test "choosing a letting go stops at the end of its hold, with the piles still s
   expect tab.texts(css(".tray-tom .pile.provoking")) == ["2"]
   expect tab.texts(css(".tray-maud .pile:not(.provoking)")) == ["3"]
   expect tab.texts(css(".queue :is(b, strong)")) == ["Approve payroll", "3.0 s"]
-  chosen = what_shows(tab)
+  at_first = what_shows(tab)
 
   tab.press("right")
   expect clock_of(tab) == "9:41" and not tab.is_visible("Mail is paused.")
   expect tab.count(css(".pile")) == 0 and tab.count(css(".tom.typing")) == 1
   tab.type(slider, "960")
   tab.press_in(first_moment(), "enter")
-  expect what_shows(tab) == chosen
+  expect what_shows(tab) == at_first
 }
 
 test "choosing a late message stops one second before it was due" {

@@ -1,5 +1,5 @@
 import test_tabs { BrowserTab, css, wait }
-import ./helpers { hold_space, start_day }
+import ./helpers { hold_to_the_end, start_day }
 import ./week { Day }
 
 with test_tabs
@@ -7,8 +7,7 @@ with test_tabs
 // The longest threads are those without the player. An outline opens at the last word.
 fn open_long_outline(day: Str) -> BrowserTab {
   tab = start_day(day)
-  tab.set_frame_rate(5)
-  hold_space(tab, 51s)
+  hold_to_the_end(tab, "9:00")
   tab.click("Without you")
   tab.click("Show as an outline")
   wait(1s)

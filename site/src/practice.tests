@@ -1,8 +1,9 @@
 // Taking over a replay, and the practice that follows.
-import test_tabs { BrowserTab, css, open_blank_tab, wait }
+import test_tabs { BrowserTab, css, wait }
 import ./helpers {
   clock_of, figures, finish_day, first_moment, hold_between, hold_button, hold_space, lose_monday,
-  slider, start_day, take_over_at, take_over_button, wait_until, what_shows, win_monday,
+  open_on_touch_screen, slider, start_day, take_over_at, take_over_button, wait_until, what_shows,
+  win_monday,
 }
 
 with test_tabs
@@ -183,9 +184,7 @@ test "a takeover at 9:00 is practice too, until a day is picked" {
 
 test "a finger can drag the slider, take over, and hold through the count-in" {
   set_time_limit(120s)
-  tab = open_blank_tab()
-  tab.add_touch_screen()
-  tab.visit("/")
+  tab = open_on_touch_screen()
   tab.resize(320, 568)
   tab.tap("Start Monday")
   finish_day(tab)

@@ -1,7 +1,7 @@
 import test_tabs { BrowserTab, css, wait }
 import ./helpers {
-  clock_of, figures, hold_between, lose_monday, slider, start_day, take_over_button, wait_until,
-  what_shows,
+  click_at, clock_of, figures, hold_between, lose_monday, slider, start_day, take_over_button,
+  wait_until, what_shows,
 }
 
 with test_tabs
@@ -184,9 +184,7 @@ test "a mouse stops the playing as it takes the slider, and the office follows t
 test "the keys still work once the day's end has disabled the button that had the focus" {
   set_time_limit(120s)
   tab = watch_a_short_monday()
-  tab.point_at(slider, tab.bounding_box(slider).width - 20.0, 16.0)
-  tab.pointer_down()
-  tab.pointer_up()
+  click_at(tab, slider, tab.bounding_box(slider).width - 20.0, 16.0)
   tab.press_in(take_over_button, "space")
   wait(2s)
   tab.press("left")

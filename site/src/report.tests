@@ -1,6 +1,7 @@
 import test_tabs { BrowserTab, css, wait }
 import ./helpers {
-  figures, finish_day, hold_between, hold_space, start_day, wait_until, win_monday,
+  clock_of, figures, finish_day, hold_between, hold_space, hold_to_the_end, start_day, wait_until,
+  win_monday,
 }
 import ./pauses { Pause, left_alone }
 import ./players { play_day }
@@ -65,7 +66,7 @@ test "a day that's left alone is lost, and can be played again from the start" {
   tab = start_day("Monday")
   tab.set_frame_rate(5)
   wait(49s)
-  expect tab.is_visible("Still going") and tab.texts(css("time")) == ["17:00"]
+  expect tab.is_visible("Still going") and clock_of(tab) == "17:00"
   wait(1s)
   expect tab.texts(css(".story > *")) == [
     "They're still replying.",
@@ -95,8 +96,7 @@ test "a player who never lets go of the last bundle isn't told that people are s
 
 test "pressing the space bar as the day ends doesn't skip the report" {
   tab = start_day("Monday")
-  tab.set_frame_rate(5)
-  hold_space(tab, 51s)
+  hold_to_the_end(tab, "9:00")
   tab.press("space")
   expect tab.is_visible(
     "After 0 replies, nobody was writing at 17:00, but mail was still waiting. 9 urgent messages were late, too."
@@ -124,7 +124,7 @@ test "the thread dies with its last mug mail, and the day goes on until the leas
   wait_until(tab, "11:29")
   expect not tab.is_visible("Thread closed")
   wait(1s)
-  expect tab.is_visible("Thread closed") and tab.texts(css("time")) == ["11:30"]
+  expect tab.is_visible("Thread closed") and clock_of(tab) == "11:30"
   wait(1s)
   expect tab.is_visible("The thread died at 11:28, after 6 replies. The mug was in the microwave.")
   expect tab.texts(css(".met b")) == ["0 late", "6", "3.0 s"]
@@ -199,8 +199,7 @@ test "holding Maud's message until the dots have faded makes urgent mail late" {
   (day, death) = each(("Monday", "11:28, after 2"), ("Tuesday", "13:30, after 4"))
   tab = start_day(day)
   hold_between(tab, "9:00", "9:40")
-  tab.set_frame_rate(5)
-  wait(30s)
+  finish_day(tab)
   expect tab.texts(css(".story > *")) == [
     "Quiet, but at a price.",
     "The thread died at {death} replies. But 1 urgent message was late.",
@@ -211,8 +210,7 @@ test "holding Maud's message until the dots have faded makes urgent mail late" {
 test "holding Maud's message for less leaves nothing late, and the storm still comes" {
   tab = start_day("Monday")
   hold_between(tab, "9:00", "9:20")
-  tab.set_frame_rate(5)
-  wait(48s)
+  finish_day(tab)
   expect tab.has_text(css(".story p"), "The thread outlasted the day, with 104 replies. Hold while")
   expect tab.count(css(".met")) == 0
 }

@@ -8,8 +8,7 @@ test "stars last through a reload and a worse try, and the page opens at the nex
   expect tab.count(css("nav .lit")) == 0
   win_monday(tab)
   tab.click("Play Monday again")
-  tab.set_frame_rate(5)
-  wait(50s)
+  finish_day(tab)
   expect tab.is_visible("They're still replying.")
   tab.reload()
   expect tab.count(css("nav .lit")) == 3 and tab.count(css("[aria-label=Monday] .lit")) == 3

@@ -1,23 +1,20 @@
 // Nobody can scroll while they hold, so all that a player needs has to show at once.
 import test_tabs { BoundingBox, BrowserTab, css, wait }
 import ./helpers {
-  finish_day, first_moment, hold_between, slider, start_day, take_over_at, take_over_button,
-  wait_until,
+  finish_day, first_moment, hold_between, is_inside, slider, start_day, take_over_at,
+  take_over_button, wait_until,
 }
 import ./week { Day }
 
 with test_tabs
 
-fn is_inside(inner: BoundingBox, outer: BoundingBox) -> Bool {
-  outer.x <= inner.x
-    and inner.x + inner.width <= outer.x + outer.width
-    and outer.y <= inner.y
-    and inner.y + inner.height <= outer.y + outer.height
+fn screen_of(width: Int, height: Int) -> BoundingBox {
+  BoundingBox { x: 0.0, y: 0.0, width: F64(width), height: F64(height) }
 }
 
 fn expect_game_fits(tab: BrowserTab, width: Int, height: Int) {
   tab.resize(width, height)
-  screen = BoundingBox { x: 0.0, y: 0.0, width: F64(width), height: F64(height) }
+  screen = screen_of(width, height)
   parts = tab.bounding_boxes(css(".floor, .coach, .queue, .hold"))
   for index, part in parts {
     expect is_inside(part, screen) and not parts[..index].any(other => other.overlaps(part))
@@ -118,7 +115,7 @@ test "the count is large, covers nothing on the floor, and moves nothing but the
   for (width, height) in [(1280, 800), (320, 568), (667, 320)] {
     tab.resize(width, height)
     tab.press("r")
-    screen = BoundingBox { x: 0.0, y: 0.0, width: F64(width), height: F64(height) }
+    screen = screen_of(width, height)
     at_first = tab.bounding_boxes(css(".floor, .queue"))
     expect tab.count(css(".pile")) > 0
     wait(100ms)
@@ -139,7 +136,7 @@ test "the count is large, covers nothing on the floor, and moves nothing but the
 
 fn expect_replay_fits(tab: BrowserTab, width: Int, height: Int) {
   tab.resize(width, height)
-  screen = BoundingBox { x: 0.0, y: 0.0, width: F64(width), height: F64(height) }
+  screen = screen_of(width, height)
   targets: List<Text> = [css(".floor"), slider, "Play", take_over_button, css(".mode")]
   parts = targets.map(target => tab.bounding_box(target))
   for index, part in parts {

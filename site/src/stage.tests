@@ -1,21 +1,17 @@
-import test_tabs { css, open_blank_tab, open_tab, wait }
-import ./helpers { clock_of, finish_day, slider, wait_until }
+import test_tabs { css, open_tab, wait }
+import ./helpers { clock_of, finish_day, open_still_picture, slider, wait_until }
 
 with test_tabs
 
 test "with reduced motion, Monday's preview gives the whole day's replies" {
   set_time_limit(120s)
-  tab = open_blank_tab()
-  tab.set_reduced_motion(true)
-  tab.visit("/")
+  tab = open_still_picture()
   expect tab.texts(css(".preview")) == ["Preview: 110 replies if nobody steps in"]
 }
 
 test "each day's preview gives the whole day's replies, at first and later, moving or still" {
   set_time_limit(120s)
-  tab = open_blank_tab()
-  if each(false, true) { tab.set_reduced_motion(true) }
-  tab.visit("/")
+  tab = if each(false, true) { open_still_picture() } else { open_tab("/") }
   tab.set_frame_rate(5)
   days = [("Monday", 110), ("Tuesday", 147), ("Wednesday", 218), ("Thursday", 263), ("Friday", 415)]
   for (day, replies) in days {
@@ -44,9 +40,7 @@ test "the preview begins again at 17:00, with no stamp or report, and saves noth
 
 test "with reduced motion, the preview is a still picture, and only it leaves out mail in the air" {
   set_time_limit(120s)
-  tab = open_blank_tab()
-  tab.set_reduced_motion(true)
-  tab.visit("/")
+  tab = open_still_picture()
   tab.set_frame_rate(20)
   for _ in 0..2 {
     expect clock_of(tab) == "10:25" and tab.count(css(".flight")) == 10

@@ -1,5 +1,5 @@
-import test_tabs { BrowserTab, css, wait }
-import ./helpers { start_day, win_monday }
+import test_tabs { css, wait }
+import ./helpers { click_at, finish_day, place_of, start_day, win_monday }
 
 with test_tabs
 
@@ -26,8 +26,7 @@ test "a reply to a bundle hangs from the last message in it" {
   tab.key_down("space")
   wait(2300ms)
   tab.key_up("space")
-  tab.set_frame_rate(5)
-  wait(50s)
+  finish_day(tab)
   tab.click(css(".node-7 > g"))
   expect tab.texts(css("aside b")) == ["Tom", "Priya", "Maud"]
   expect tab.has_text(css(".facts"), "One answer to a bundle of 3.")
@@ -105,25 +104,14 @@ test "wherever a pointer can pick a face, the keys can pick the same message" {
   expect trees_seen == 2
 }
 
-fn place_of(tab: BrowserTab, id: Int) -> (F64, F64) {
-  transform = tab.attribute(css(".node-{id}"), "transform") else ""
-  numbers = transform
-    .replace("translate(", "")
-    .replace(")", "")
-    .words()
-    .list()
-    .filter_map(word => word.to_float())
-  (numbers[0], numbers[1])
-}
-
 // The drawing has 920 units for the day's 311 ticks, after a margin of 40. Gary wrote on tick 45,
 // and the first pause was from tick 50 to 110.
 test "faces and pauses are drawn at their times, and a line ends at its reply" {
   tab = start_day("Monday")
   win_monday(tab)
-  (maud, gary) = (place_of(tab, 0), place_of(tab, 3))
-  expect maud.0 == 40.0 and gary.0.round() == 173.0 and gary.1 != maud.1
-  expect tab.count(css(".link[d^='M{maud.0} {maud.1}V'][d$=' {gary.1}H{gary.0}']")) == 1
+  (maud, gary) = (place_of(tab, css(".node-0")), place_of(tab, css(".node-3")))
+  expect maud.x == 40.0 and gary.x.round() == 173.0 and gary.y != maud.y
+  expect tab.count(css(".link[d^='M{maud.x} {maud.y}V'][d$=' {gary.y}H{gary.x}']")) == 1
   expect tab.count(css(".thread .pause[x^='187.9'][width^='177.4']")) == 1
 }
 
@@ -131,8 +119,6 @@ test "a real pointer picks a face, through the frame that pans and zooms" {
   set_time_limit(120s)
   tab = start_day("Monday")
   win_monday(tab)
-  tab.point_at(css(".node-3 > g"), 15.0, 15.0)
-  tab.pointer_down()
-  tab.pointer_up()
+  click_at(tab, css(".node-3 > g"), 15.0, 15.0)
   expect tab.texts(css("aside b")) == ["Gary", "Maud"]
 }

@@ -1,5 +1,8 @@
-import test_tabs { BoundingBox, BrowserTab, css, open_blank_tab, wait }
-import ./helpers { finish_day, hold_between, hold_to_the_end, start_day, win_monday, win_thursday }
+import test_tabs { BrowserTab, css, open_tab }
+import ./helpers {
+  chosen, finish_day, hold_between, hold_to_the_end, is_inside, open_on_touch_screen, start_day,
+  win_monday, win_thursday,
+}
 
 with test_tabs
 
@@ -18,8 +21,7 @@ test "on a phone, the hours above Friday's tree can be read" {
   set_time_limit(120s)
   tab = start_day("Friday")
   tab.resize(375, 660)
-  tab.set_frame_rate(5)
-  wait(51s)
+  finish_day(tab)
   expect_readable_hours(tab)
 }
 
@@ -48,8 +50,7 @@ test "every hour shows whole on a phone that's turned upright for the report" {
   set_time_limit(120s)
   tab = start_day("Friday")
   tab.resize(660, 375)
-  tab.set_frame_rate(5)
-  wait(51s)
+  finish_day(tab)
   for width in [375, 320] {
     tab.resize(width, 660)
     expect tab.texts(css(".thread .time")).last() == "17:00"
@@ -73,7 +74,7 @@ test "Zara's face, in the last row of Thursday's tree, can be clicked" {
   expect tab.count(css(".node")) == 13
   expect_clear_of_buttons(tab)
   tab.click(css(".node-17 > g"))
-  expect tab.texts(css(".message :is(b, small)")) == ["Zara", "13:50"]
+  expect chosen(tab) == "Zara 13:50"
   expect tab.is_disabled("Zoom out")
 }
 
@@ -94,9 +95,7 @@ test "no zoom button covers a face of a storm on the smallest phone" {
 // Nothing of any tree is drawn outside its <svg>, so this covers the trees that aren't tried too.
 test "at any size, and after turning, the whole picture shows and no button is over any of it" {
   set_time_limit(120s)
-  tab = open_blank_tab()
-  if each(false, true) { tab.add_touch_screen() }
-  tab.visit("/")
+  tab = if each(false, true) { open_on_touch_screen() } else { open_tab("/") }
   tab.set_frame_rate(20)
   tab.click("Start Monday")
   win_monday(tab)
@@ -108,26 +107,19 @@ test "at any size, and after turning, the whole picture shows and no button is o
       for size in [(width, height), (max(height, 667), width)] {
         tab.resize(size.0, size.1)
         picture = tab.bounding_box(css(".thread svg[role=img]"))
-        expect is_within(picture, tab.bounding_box(css(".zoomable-frame")))
-        expect tab.bounding_boxes(css(".node")).all(node => is_within(node, picture))
+        expect is_inside(picture, tab.bounding_box(css(".zoomable-frame")))
+        expect tab.bounding_boxes(css(".node")).all(node => is_inside(node, picture))
         expect not tab.bounding_boxes(css(".thread button")).any(box => box.overlaps(picture))
       }
     }
   }
 }
 
-fn is_within(inner: BoundingBox, outer: BoundingBox) -> Bool {
-  outer.x <= inner.x
-    and outer.y <= inner.y
-    and inner.x + inner.width <= outer.x + outer.width
-    and inner.y + inner.height <= outer.y + outer.height
-}
-
 fn expect_clear_names(tab: BrowserTab) {
   (names, faces) = (tab.bounding_boxes(css(".node .name")), tab.bounding_boxes(css(".node > g")))
   picture = tab.bounding_box(css(".thread svg[role=img]"))
   for index, name in names {
-    expect is_within(name, picture)
+    expect is_inside(name, picture)
     expect not names[..index].any(other => other.overlaps(name))
     expect not faces.any(face => face.overlaps(name))
   }
