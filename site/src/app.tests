@@ -1,7 +1,7 @@
 import test_tabs { css, open_blank_tab, open_tab, wait }
 import ./helpers {
   clock_of, figures, hold_button, hold_space, hold_to_the_end, open_on_touch_screen, start_day,
-  take_over_button, win_monday, win_thursday,
+  take_over_button, wait_for_tick, win_monday, win_thursday,
 }
 import ./week { Day }
 
@@ -87,10 +87,10 @@ test "changing the day in the middle of a hold leaves nothing held" {
 test "held replies pile up with one copy each, and land as one interruption" {
   tab = start_day("Monday")
   expect tab.count(css(".flight")) == 7
-  wait(2.5s)
+  wait_for_tick(tab, 51)
   expect tab.count(css(".flight")) == 5 + 7
   tab.key_down("space")
-  wait(2.5s)
+  wait_for_tick(tab, 101)
   expect tab.texts(css(".pile")) == ["3", "3", "4", "3", "4", "3", "3", "3"]
   expect tab.count(css(".flight")) == 0 and tab.count(css(".maud .mark")) == 0
   tab.key_up("space")
@@ -99,32 +99,36 @@ test "held replies pile up with one copy each, and land as one interruption" {
   expect tab.texts(css(".tray-maud .ping")) == ["4 in 1"]
 }
 
+// Tom is on edge until tick 99.
 test "a pile is red while it would make its reader reply" {
   tab = start_day("Monday")
-  wait(2.5s)
+  wait_for_tick(tab, 51)
   tab.key_down("space")
-  wait(2s)
+  wait_for_tick(tab, 91)
   expect tab.count(css(".provoking")) == 1 and tab.count(css(".tray-tom .provoking")) == 1
-  wait(1s)
+  wait_for_tick(tab, 111)
   expect tab.texts(css(".coach")) == ["It's safe to let go."]
   expect tab.count(css(".provoking")) == 0 and tab.count(css(".tray-tom .pile")) == 1
 }
 
 test "between letting go and the next tick, the advice doesn't call the office quiet" {
   tab = start_day("Monday")
-  wait(2.5s)
-  hold_space(tab, 2.3s)
+  wait_for_tick(tab, 51)
+  tab.key_down("space")
+  wait_for_tick(tab, 97)
+  tab.key_up("space")
   expect tab.count(css(".pile")) == 8 and tab.count(css(".provoking")) == 1
   expect tab.texts(css(".coach")) == ["Delivering the held mail."]
 }
 
+// The payroll is due on tick 140.
 test "urgent mail counts down, and is late if it's held too long" {
   tab = start_day("Monday")
-  wait(1s)
+  wait_for_tick(tab, 21)
   tab.key_down("space")
-  wait(4s)
+  wait_for_tick(tab, 101)
   expect tab.texts(css(".floor .urgent")) == ["2.0 s"]
-  wait(1950ms)
+  wait_for_tick(tab, 140)
   expect tab.texts(css(".floor .urgent")) == ["0.0 s"] and figures(tab)[2] == "0"
   wait(50ms)
   expect tab.texts(css(".floor .urgent")) == ["LATE"] and figures(tab)[2] == "1"

@@ -1,5 +1,5 @@
 import test_tabs { css, wait }
-import ./helpers { start_day }
+import ./helpers { start_day, wait_for_tick }
 import ./week { Day }
 
 with test_tabs
@@ -7,9 +7,11 @@ with test_tabs
 test "the feed has the newest reply first, and marks those that are held" {
   tab = start_day("Monday")
   expect tab.texts(css(".feed b")) == ["Maud"] and tab.texts(css(".shout")) == ["My mug?"]
-  wait(3.3s)
+
+  // Gary's reply has landed by then, and the next two land during the hold.
+  wait_for_tick(tab, 67)
   tab.key_down("space")
-  wait(600ms)
+  wait_for_tick(tab, 79)
   expect tab.texts(css(".feed b")) == ["Priya", "Inés", "Kofi", "Gary", "Maud"]
   expect tab.texts(css(".feed small")) == ["9:37", "9:27", "held", "9:24", "held", "9:22", "9:00"]
 }

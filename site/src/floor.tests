@@ -1,5 +1,5 @@
 import test_tabs { BoundingBox, css, wait }
-import ./helpers { open_still_picture, start_day, wait_until }
+import ./helpers { open_still_picture, start_day, wait_for_tick, wait_until }
 import ./week { Day }
 
 with test_tabs
@@ -9,9 +9,9 @@ test "urgent mail that's held for Kofi doesn't hide his third dot" {
   set_time_limit(120s)
   tab = start_day("Monday")
   tab.set_frame_rate(5)
-  wait(9s)
+  wait_for_tick(tab, 181)
   tab.key_down("space")
-  wait(1s)
+  wait_for_tick(tab, 201)
   dots = tab.bounding_boxes(css(".kofi .slot"))
   tag = tab.bounding_box(css(".floor .urgent .tag"))
   expect dots.size == 3 and not tag.overlaps(dots[2])
@@ -23,9 +23,9 @@ test "nothing that stays put in the office covers anyone's dots" {
   day = each(Day.all)
   tab = start_day(day.title)
   tab.set_frame_rate(5)
-  wait(2.5s)
+  wait_for_tick(tab, 51)
   tab.key_down("space")
-  wait(44.5s)
+  wait_for_tick(tab, 941)
   expect tab.count(css(".floor .urgent")) == day.plan().errands.count(errand => errand.sent_at > 0)
   dots = tab.bounding_boxes(css(".floor .slot"))
   for thing in tab.bounding_boxes(css(".floor :is(.urgent, .pile, .label)")) {
@@ -52,7 +52,7 @@ test "no held urgent letter covers any name, dot or pile, or leaves the floor" {
   set_time_limit(120s)
   tab = start_day(each(Day.all).title)
   tab.set_frame_rate(5)
-  wait(each(0s, 2.5s))
+  if each(false, true) { wait_for_tick(tab, 51) }
   tab.key_down("space")
   wait(44.5s)
   for width in [375, 1280] {

@@ -1,11 +1,11 @@
 import test_tabs { open_tab, wait }
-import ./helpers { clock_of, figures, hold_space, start_day, win_monday }
+import ./helpers { clock_of, figures, hold_space, start_day, wait_for_tick, win_monday }
 
 with test_tabs
 
 test "R starts the day over, and the clock still runs at the same speed" {
   tab = start_day("Monday")
-  wait(2.5s)
+  wait_for_tick(tab, 51)
   hold_space(tab, 5s)
   expect figures(tab) == ["4", "5.0 s", "1"]
   tab.press("r")

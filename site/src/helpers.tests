@@ -1,5 +1,6 @@
 // Steps that the page tests share.
 import test_tabs { BoundingBox, BrowserTab, css, open_blank_tab, open_tab, wait }
+import ./clock { time_of_day }
 import ./geometry { Point }
 
 pub const hold_button = "Hold to pause the mail"
@@ -60,6 +61,12 @@ pub fn wait_until(tab: BrowserTab, time: Str) {
   while clock_of(tab) != time { wait(50ms) }
 }
 
+// The clock shows each minute for two ticks, and this can stop on either.
+pub fn wait_for_tick(tab: BrowserTab, tick: Int) {
+  wait_until(tab, time_of_day(tick))
+  if tick % 2 == 1 { wait(50ms) }
+}
+
 fn minutes_of(time: Str) -> Int {
   parts = time.split(':').list().filter_map(part => part.to_int())
   60 * parts[0] + parts[1]
@@ -75,10 +82,15 @@ pub fn hold_between(tab: BrowserTab, from: Str, to: Str) {
 // Bundles Monday's first four replies, and then the two from the latecomers. That's 4.5 s of
 // pauses, and the day ends on tick 311.
 pub fn win_monday(tab: BrowserTab) {
-  wait(2450ms)
-  hold_space(tab, 3s)
-  wait(8.5s)
-  hold_space(tab, 1.5s)
+  hold_between(tab, "9:25", "9:55")
+  hold_between(tab, "11:20", "11:35")
+  wait(2s)
+}
+
+// Makes the same two bundles with 8 s of pauses, which is too much for the third star.
+pub fn win_monday_heavily(tab: BrowserTab) {
+  hold_between(tab, "9:25", "10:05")
+  hold_between(tab, "10:55", "11:35")
   wait(2s)
 }
 

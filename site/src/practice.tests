@@ -138,7 +138,6 @@ test "R returns to the takeover, and playing the day again leaves practice" {
 
   tab.click("Play Monday again")
   expect clock_of(tab) == "9:00" and tab.count(css(".count-in, .mode")) == 0
-  wait(60ms)
   hold_between(tab, "9:30", "10:00")
   finish_day(tab)
   expect tab.stored(:local, "records") == `{"stars":{"monday":3}}`
@@ -168,7 +167,6 @@ test "a practice day can be taken over in turn, and starting over goes to the la
 test "a takeover at 9:00 is practice too, until a day is picked" {
   tab = lose_monday()
   take_over_at(tab, 0)
-  wait(3010ms)
   win_monday(tab)
   expect tab.count(css(".met")) == 3 and tab.count(css("nav .lit")) == 0
 
@@ -177,7 +175,6 @@ test "a takeover at 9:00 is practice too, until a day is picked" {
   wait(4s)
   expect tab.count(css(".count-in, .mode")) == 0 and tab.is_disabled("Start the day over")
   tab.click("Start Monday")
-  wait(60ms)
   win_monday(tab)
   expect tab.count(css("nav .lit")) == 3
 }

@@ -1,7 +1,7 @@
 import test_tabs { BrowserTab, css, wait }
 import ./helpers {
-  clock_of, figures, finish_day, hold_between, hold_space, hold_to_the_end, start_day, wait_until,
-  win_monday,
+  clock_of, figures, finish_day, hold_between, hold_to_the_end, start_day, wait_for_tick,
+  wait_until, win_monday, win_monday_heavily,
 }
 import ./pauses { Pause, left_alone }
 import ./players { play_day }
@@ -38,21 +38,21 @@ test "a good Friday tells where the mug was, and leads on to no other day" {
 
 test "a heavy hand loses the third star" {
   tab = start_day("Monday")
-  wait(2450ms)
-  hold_space(tab, 4s)
-  wait(5s)
-  hold_space(tab, 4s)
-  wait(2s)
+  win_monday_heavily(tab)
   expect tab.texts(css(".met b")) == ["0 late", "6"]
   expect tab.texts(css(".goals b"))[2] == "8.0 s" and tab.is_visible("Show me how")
 }
 
-test "ending the thread doesn't win if the payroll was late" {
+// The payroll is due at 10:10.
+fn end_monday_with_payroll_late() -> BrowserTab {
   tab = start_day("Monday")
-  wait(2450ms)
-  hold_space(tab, 5s)
-  wait(6.5s)
-  hold_space(tab, 1.5s)
+  hold_between(tab, "9:25", "10:15")
+  hold_between(tab, "11:20", "11:35")
+  tab
+}
+
+test "ending the thread doesn't win if the payroll was late" {
+  tab = end_monday_with_payroll_late()
   wait(1s)
   expect tab.is_visible("Thread closed") and tab.count(css(".stamp.won")) == 0
   wait(1s)
@@ -77,13 +77,13 @@ test "a day that's left alone is lost, and can be played again from the start" {
   expect figures(tab) == ["0", "0.0 s", "0"]
 }
 
-// Everyone has finished typing by 16:45, so letting go would have won.
+// The hold begins at 16:10. Everyone has finished typing by 16:45, so letting go would have won.
 test "a player who never lets go of the last bundle isn't told that people are still replying" {
   tab = start_day("Monday")
   tab.set_frame_rate(5)
-  wait(43s)
+  wait_for_tick(tab, 861)
   tab.key_down("space")
-  wait(4.5s)
+  wait_for_tick(tab, 951)
   expect tab.is_visible("It's safe to let go.")
   wait(1s)
   expect tab.texts(css(".stamp")) == ["Undelivered"]
@@ -105,11 +105,7 @@ test "pressing the space bar as the day ends doesn't skip the report" {
 
 // The four are due on ticks 60, 140, 270 and 380, and arrive on 20, 151, 190 and 311.
 test "the table of urgent mail says how early or late each one was" {
-  tab = start_day("Monday")
-  wait(2450ms)
-  hold_space(tab, 5s)
-  wait(6.5s)
-  hold_space(tab, 1.5s)
+  tab = end_monday_with_payroll_late()
   wait(2s)
   tab.click("Urgent mail")
   expect tab.texts(css("td .badge"))

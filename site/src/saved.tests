@@ -1,5 +1,5 @@
 import test_tabs { css, open_tab, wait }
-import ./helpers { finish_day, hold_between, hold_space, start_day, win_monday }
+import ./helpers { finish_day, hold_between, start_day, wait_until, win_monday, win_monday_heavily }
 
 with test_tabs
 
@@ -54,13 +54,7 @@ test "a worse win leaves a day's stars alone, and a better one raises them" {
   (before, after) = each((1, 2), (2, 2), (3, 3))
   tab = start_day("Monday")
   tab.store(:local, "records", "\{\"stars\":\{\"monday\":{before},\"friday\":1}}")
-
-  // This hand is too heavy for the third star.
-  wait(2450ms)
-  hold_space(tab, 4s)
-  wait(5s)
-  hold_space(tab, 4s)
-  wait(2s)
+  win_monday_heavily(tab)
   expect tab.count(css(".met")) == 2
   tab.reload()
   expect tab.count(css("[aria-label=Monday] .lit")) == after
@@ -79,18 +73,15 @@ test "two tabs that win at once with different stars keep the better" {
   light = open_tab("/")
   light.set_frame_rate(20)
   light.click("Start Monday")
-  wait(2450ms)
-  for tab in [heavy, light] { tab.key_down("space") }
-  wait(3s)
-  light.key_up("space")
-  wait(1s)
-  heavy.key_up("space")
-  wait(7s)
-  for tab in [heavy, light] { tab.key_down("space") }
-  wait(2s)
-  light.key_up("space")
-  wait(1s)
-  heavy.key_up("space")
+  for (from, light_until, heavy_until) in [("9:25", "9:55", "10:05"), ("11:15", "11:35", "11:45")] {
+    wait_until(heavy, from)
+    for tab in [heavy, light] { tab.key_down("space") }
+    wait_until(heavy, light_until)
+    light.key_up("space")
+    wait_until(heavy, heavy_until)
+    heavy.key_up("space")
+  }
+
   wait(2s)
   expect light.count(css(".met")) == 3 and heavy.count(css(".met")) == 2
   for tab in [heavy, light] { expect tab.count(css("[aria-label=Monday] .lit")) == 3 }

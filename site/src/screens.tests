@@ -2,7 +2,7 @@
 import test_tabs { BoundingBox, BrowserTab, css, wait }
 import ./helpers {
   finish_day, first_moment, hold_between, is_inside, slider, start_day, take_over_at,
-  take_over_button, wait_until,
+  take_over_button, wait_for_tick, wait_until,
 }
 import ./week { Day }
 
@@ -67,9 +67,9 @@ test "the game fits larger screens too" {
   set_time_limit(300s)
   tab = start_day(each("Monday", "Wednesday", "Friday"))
   tab.set_frame_rate(5)
-  wait(27s)
+  wait_for_tick(tab, 541)
   tab.key_down("space")
-  wait(11s)
+  wait_for_tick(tab, 761)
   for width in [320, 375, 430, 560] {
     for height in [568, 655, 656, 900] { expect_game_fits(tab, width, height) }
   }

@@ -1,5 +1,5 @@
-import test_tabs { css, wait }
-import ./helpers { click_at, finish_day, place_of, start_day, win_monday }
+import test_tabs { css }
+import ./helpers { click_at, finish_day, hold_between, place_of, start_day, win_monday }
 
 with test_tabs
 
@@ -22,10 +22,7 @@ test "the tree has a face for each message and a line for each reply" {
 // Tom is on edge until tick 99. A bundle on tick 97 brings him Kofi's, Inés's and Priya's replies.
 test "a reply to a bundle hangs from the last message in it" {
   tab = start_day("Monday")
-  wait(2450ms)
-  tab.key_down("space")
-  wait(2300ms)
-  tab.key_up("space")
+  hold_between(tab, "9:25", "9:48")
   finish_day(tab)
   tab.click(css(".node-7 > g"))
   expect tab.texts(css("aside b")) == ["Tom", "Priya", "Maud"]

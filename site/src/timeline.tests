@@ -1,5 +1,5 @@
 import test_tabs { css, wait }
-import ./helpers { finish_day, hold_between, hold_space, start_day }
+import ./helpers { finish_day, hold_between, hold_space, start_day, wait_for_tick }
 
 with test_tabs
 
@@ -11,8 +11,7 @@ test "the strip shows a pause, the replies and the time where they belong" {
   // Bea and Dev are back at 11:00, and the door code is sent on tick 400 with 90 ticks allowed.
   expect tab.count(css(".latecomer[x='25%']")) == 2
   expect tab.count(css(".timeline .errand[x^='41.66'][width='9.375%']")) == 1
-  wait(2350ms)
-  hold_space(tab, 2400ms)
+  hold_between(tab, "9:24", "9:48")
   expect tab.attribute(css(".timeline .pause"), "x") == "5%"
   expect tab.attribute(css(".timeline .pause"), "width") == "5%"
   expect tab.attribute(css(".needle"), "x") == "10%"
@@ -37,7 +36,7 @@ test "the key explains the green bars and the faces" {
 // By 10:30 the taxi's message was on time, the payroll is late, and Bea and Dev are still away.
 test "each kind of shape on the strip has an entry in the key" {
   tab = start_day("Monday")
-  wait(2.5s)
+  wait_for_tick(tab, 51)
   hold_space(tab, 6.5s)
   shapes = [".replies", ".pause", ".errand:not(.done, .late)", ".done", ".late", ".face"]
   for shape in shapes {
