@@ -1,5 +1,5 @@
 import test_tabs { css }
-import ./helpers { hold_between, start_day, wait_until }
+import ./helpers { hold_between, start_day, wait_for_tick, wait_until }
 import ./week { Day }
 
 // Returns each new piece of advice on a Monday that's paused from tick 51 to `last_paused`.
@@ -49,4 +49,15 @@ test "the office is all quiet while only urgent mail is on its way, and then the
   expect tab.texts(css(".coach")) == ["All quiet."]
   wait_until(tab, "11:30")
   expect tab.texts(css(".coach")) == ["The day is over."]
+}
+
+test "between letting go and the next tick, the advice doesn't call the office quiet"
+    with test_tabs {
+  tab = start_day("Monday")
+  wait_for_tick(tab, 51)
+  tab.key_down("space")
+  wait_for_tick(tab, 97)
+  tab.key_up("space")
+  expect tab.count(css(".pile")) == 8 and tab.count(css(".provoking")) == 1
+  expect tab.texts(css(".coach")) == ["Delivering the held mail."]
 }

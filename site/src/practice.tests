@@ -106,27 +106,6 @@ test "the next tick is paused only if the button is down as the count ends" {
   expect figures(tab)[1] == paused
 }
 
-test "a key that's still down from the replay counts for nothing until it's pressed afresh" {
-  key = each("enter", "space")
-  tab = start_day("Monday")
-  win_monday(tab)
-  tab.click("Watch the replay")
-  tab.focus(take_over_button)
-  tab.key_down(key)
-  if key == "space" { tab.click(take_over_button) }
-  for _ in 0..4 {
-    tab.key_repeat(key)
-    wait(1100ms)
-  }
-
-  expect clock_of(tab) == "9:14" and figures(tab)[1] == "0.0 s"
-  tab.key_up(key)
-  tab.key_down(key)
-  tab.key_repeat(key)
-  wait(1s)
-  expect figures(tab)[1] == "1.0 s"
-}
-
 test "R returns to the takeover, and playing the day again leaves practice" {
   set_time_limit(120s)
   tab = lose_monday()

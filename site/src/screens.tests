@@ -1,5 +1,6 @@
-// Nobody can scroll while they hold, so all that a player needs has to show at once.
-import test_tabs { BoundingBox, BrowserTab, css, wait }
+// How the page fits small screens. Nobody can scroll while they hold, so all that a player needs
+// has to show at once.
+import test_tabs { BoundingBox, BrowserTab, css, open_blank_tab, open_tab, wait }
 import ./helpers {
   finish_day, first_moment, hold_between, is_inside, slider, start_day, take_over_at,
   take_over_button, wait_for_tick, wait_until,
@@ -29,6 +30,34 @@ fn expect_game_fits(tab: BrowserTab, width: Int, height: Int) {
   cards = tab.bounding_boxes(css(".queue > *"))
   for words in tab.bounding_boxes(css(".queue :is(.none, b, small, strong)")) {
     expect words.height >= 12.0 and cards.any(card => is_inside(words, card))
+  }
+}
+
+test "on the smallest screens, each briefing opens with its Start button in view" {
+  set_time_limit(120s)
+  (width, height) = each((320, 568), (667, 320))
+  tab = open_blank_tab()
+  tab.resize(width, height)
+  tab.visit("/")
+  for day in Day.all {
+    if day != :monday { tab.click(day.title) }
+    box = tab.bounding_box("Start {day.title}")
+    expect box.y >= 0.0 and box.y + box.height <= F64(height)
+  }
+}
+
+test "on a small screen, the office, the button and the urgent mail all show at once" {
+  set_time_limit(120s)
+  (width, height) = each((320, 568), (667, 320), (375, 660), (844, 390), (768, 1024))
+  tab = open_tab("/")
+  tab.resize(width, height)
+  tab.click("Friday")
+  tab.scroll_by(css("html"), 0, 300)
+  tab.click("Start Friday")
+  expect not tab.overflows_horizontally(css("html"))
+  for part in [css(".floor"), css(".hold"), css(".queue")] {
+    box = tab.bounding_box(part)
+    expect box.y >= 0.0 and box.y + box.height <= F64(height)
   }
 }
 

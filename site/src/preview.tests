@@ -1,5 +1,6 @@
+// The storm that shows beside a briefing. What its still picture may cover is in floor.tests.
 import test_tabs { css, open_tab, wait }
-import ./helpers { clock_of, finish_day, open_still_picture, slider, wait_until }
+import ./helpers { clock_of, figures, finish_day, open_still_picture, slider, wait_until }
 
 with test_tabs
 
@@ -54,4 +55,13 @@ test "with reduced motion, the preview is a still picture, and only it leaves ou
   tab.click("Watch the replay")
   tab.type(slider, "170")
   expect clock_of(tab) == "10:25" and tab.count(css(".flight")) == 12
+}
+
+test "the preview runs by itself, and a day still starts from nothing" {
+  tab = open_tab("/")
+  tab.set_frame_rate(5)
+  wait(60s)
+  expect tab.has_text(css(".preview"), "if nobody steps in")
+  tab.click("Start Monday")
+  expect figures(tab) == ["0", "0.0 s", "0"] and clock_of(tab) == "9:00"
 }

@@ -1,7 +1,8 @@
 // Keys and fingers that are still down when a day or a count-in begins.
 import test_tabs { BrowserTab, css, open_tab, wait }
 import ./helpers {
-  clock_of, figures, finish_day, hold_button, start_day, take_over_at, wait_until, win_monday,
+  clock_of, figures, finish_day, hold_button, start_day, take_over_at, take_over_button, wait_until,
+  win_monday,
 }
 
 with test_tabs
@@ -118,4 +119,34 @@ test "nor does a finger that's still down, even if it moves" {
   expect_paused(tab, [], false)
   tab.finger_down(hold_button, 80.0, 20.0, finger: 2)
   expect_paused(tab, [], true)
+}
+
+test "changing the day in the middle of a hold leaves nothing held" {
+  tab = start_day("Monday")
+  tab.key_down("space")
+  tab.click("Tuesday")
+  tab.click("Start Tuesday")
+  wait(1s)
+  expect figures(tab) == ["0", "0.0 s", "0"] and tab.count(css(".desk")) == 12
+}
+
+test "a key that's still down from the replay counts for nothing until it's pressed afresh" {
+  key = each("enter", "space")
+  tab = start_day("Monday")
+  win_monday(tab)
+  tab.click("Watch the replay")
+  tab.focus(take_over_button)
+  tab.key_down(key)
+  if key == "space" { tab.click(take_over_button) }
+  for _ in 0..4 {
+    tab.key_repeat(key)
+    wait(1100ms)
+  }
+
+  expect clock_of(tab) == "9:14" and figures(tab)[1] == "0.0 s"
+  tab.key_up(key)
+  tab.key_down(key)
+  tab.key_repeat(key)
+  wait(1s)
+  expect figures(tab)[1] == "1.0 s"
 }
