@@ -14,7 +14,8 @@ test "Monday's office shows who is where, with their tolerance and their filled 
   expect tab.has_text(css(".bea .away"), "11:00") and tab.count(css(".away")) == 2
 }
 
-// "Client is in the lobby" reaches Kofi's tray on tick 190.
+// "Client is in the lobby" reaches Kofi's tray on tick 190. Unlike the sweeps below, this and the
+// test for Tom look at a letter that can still be on time, early in a hold.
 test "urgent mail that's held for Kofi doesn't hide his third dot" {
   set_time_limit(120s)
   tab = start_day("Monday")
@@ -76,17 +77,6 @@ test "no held urgent letter covers any name, dot or pile, or leaves the floor" {
   }
 }
 
-test "no letter hides Gary in Monday's still picture, or Kofi in Friday's" {
-  set_time_limit(120s)
-  (day, person) = each(("Monday", "gary"), ("Friday", "kofi"))
-  tab = open_still_picture()
-  tab.click(day)
-  parts = tab.bounding_boxes(css(".floor .{person} :is(.name, .slot)"))
-  for letter in tab.bounding_boxes(css(".floor :is(.urgent, .flight)")) {
-    expect not parts.any(part => part.overlaps(letter))
-  }
-}
-
 // A day that's left partway through a tick moves the picture's mail on a little.
 test "nothing in any day's still picture covers a name or a dot" {
   set_time_limit(120s)
@@ -106,6 +96,7 @@ test "nothing in any day's still picture covers a name or a dot" {
   }
 }
 
+// The sweep below works out where shouts would be, and this looks at one as it's drawn.
 test "Gary's thanks leave the label of sales clear" {
   set_time_limit(120s)
   tab = open_still_picture()

@@ -4,15 +4,10 @@ import ./helpers { clock_of, figures, finish_day, open_still_picture, slider, wa
 
 with test_tabs
 
-test "with reduced motion, Monday's preview gives the whole day's replies" {
-  set_time_limit(120s)
-  tab = open_still_picture()
-  expect tab.texts(css(".preview")) == ["Preview: 110 replies if nobody steps in"]
-}
-
 test "each day's preview gives the whole day's replies, at first and later, moving or still" {
   set_time_limit(120s)
   tab = if each(false, true) { open_still_picture() } else { open_tab("/") }
+  expect tab.texts(css(".preview")) == ["Preview: 110 replies if nobody steps in"]
   tab.set_frame_rate(5)
   days = [("Monday", 110), ("Tuesday", 147), ("Wednesday", 218), ("Thursday", 263), ("Friday", 415)]
   for (day, replies) in days {
