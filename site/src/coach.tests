@@ -31,7 +31,11 @@ test "the advice follows the first wave, from the opener to the lull" {
   ]
 }
 
-test "when it says that it's safe, letting go sets nobody off" (day: Day, from: u8, length: u8) {
+test "when the advice says that it's safe, letting go sets nobody off" (
+  day: Day,
+  from: u8,
+  length: u8,
+) {
   var office = Office(day.plan())
   for tick in 0..Int(from) + length { office.tick(tick >= from) }
   if advice(office, true) != "It's safe to let go." { return }

@@ -13,7 +13,10 @@ test "a well-played Monday is six replies to the opener" {
   expect nodes[0].children == 6 and nodes[0].descendants == 6
 }
 
-test "the counts agree with each message's ancestry" (day: Day, rhythm: List<u8>) {
+test "a tree's counts of answers and replies agree with each message's ancestry" (
+  day: Day,
+  rhythm: List<u8>,
+) {
   post = play_rhythm(day, rhythm).post
   nodes = tree_of(post)
   var descendants = List.filled(post.sent.size, 0)
@@ -41,12 +44,14 @@ fn links_of(post: Post, nodes: [Node]) -> List<Link> {
   })
 }
 
-test "no two messages touch, and no line crosses another" (day: Day, rhythm: List<u8>) {
+test "no two messages of a tree touch, and no line crosses another" (day: Day, rhythm: List<u8>) {
   post = play_rhythm(day, rhythm).post
   expect_no_crossings(links_of(post, tree_of(post)))
 }
 
-test "nor do they once Auto-reply is hidden and the rows close up" (rhythm: List<u8>) {
+test "no messages touch and no lines cross once Auto-reply is hidden and the rows close up" (
+  rhythm: List<u8>,
+) {
   office = play_rhythm(each(Day.thursday, Day.friday), rhythm)
   expect_no_crossings(links_of(office.post, hiding.tree_of(office)))
 }

@@ -45,7 +45,7 @@ test "a long hold leaves the newest urgent mail readable" {
 }
 
 // Wednesday has the most urgent mail.
-test "however long the hold, each card has room for its words" {
+test "however long the hold, each urgent message's card has room for its words" {
   set_time_limit(120s)
   (width, height) = each((375, 660), (844, 390), (1280, 800))
   tab = start_day("Wednesday")

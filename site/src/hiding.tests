@@ -14,7 +14,7 @@ test "a message of Auto-reply's that someone answered stays, and the others go" 
   expect nearest_shown(office, 1) == 1 and nearest_shown(office, 10) == 6
 }
 
-test "the rest keep their parents and counts, and no row is left empty" (
+test "with Auto-reply hidden, the other messages keep their parents and counts, and no row is empty" (
   day: Day,
   rhythm: List<u8>,
 ) {

@@ -34,7 +34,7 @@ fn outline_names(tab: BrowserTab, level: Int) -> List<Text> {
   tab.texts(css("[role=treeitem][aria-level='{level}']")).map(row => Text(row.cut(':').0))
 }
 
-test "ticking the box closes up the picture, moves the choice, and changes no figure" {
+test "hiding Auto-reply closes up the picture, moves the choice, and changes no figure" {
   tab = win_thursday()
   verdict = tab.texts(css(".verdict"))
   expect tab.has_text(css(".story"), "after 12 replies.") and tab.count(css(".met")) == 3
@@ -54,7 +54,7 @@ test "ticking the box closes up the picture, moves the choice, and changes no fi
   expect faces(tab) == 13 and hidden_count(tab) == "" and chosen(tab) == "Tom 13:53"
 }
 
-test "the outline has just the people, and unticking brings everything back as it was" {
+test "hiding Auto-reply leaves just the people in the outline, and unticking brings all back" {
   set_time_limit(120s)
   tab = win_thursday()
   at_first = places(tab)
@@ -72,7 +72,7 @@ test "the outline has just the people, and unticking brings everything back as i
   expect places(tab) == at_first and tab.count(css(".node-0.chosen")) == 1
 }
 
-test "a replay still has Auto-reply, and the box is still ticked after it" {
+test "a replay shows Auto-reply while the tree hides it, and the box is still ticked afterward" {
   tab = win_thursday()
   tab.click(box)
   tab.click("Watch the replay")
@@ -83,7 +83,7 @@ test "a replay still has Auto-reply, and the box is still ticked after it" {
   expect tab.is_checked(box) and faces(tab) == 9 and chosen(tab) == "Tom 13:53"
 }
 
-test "the box stays as it was left through other days, until the page is reloaded" {
+test "Hide Auto-reply stays as it was left through other days, until the page is reloaded" {
   set_time_limit(120s)
   tab = start_day("Friday")
   hold_to_the_end(tab, "9:11")
@@ -106,7 +106,7 @@ test "the box stays as it was left through other days, until the page is reloade
 }
 
 // Left alone, Auto-reply writes 57 of Thursday's replies, and 25 of those are answered.
-test "the day without the player hides its own number, and says why some of Auto-reply stays" {
+test "the day without the player counts its own hidden messages, and says why Auto-reply stays" {
   tab = win_thursday()
   tab.click(box)
   tab.click("Without you")
@@ -127,7 +127,7 @@ test "the day without the player hides its own number, and says why some of Auto
   expect not tab.is_checked(box) and faces(tab) == 13
 }
 
-test "Maud's message stays when it's the only one, and the boxes fit the smallest screens" {
+test "hiding Auto-reply keeps Maud's lone message, and the tree's boxes fit the smallest screens" {
   set_time_limit(120s)
   tab = start_day("Friday")
   hold_to_the_end(tab, "9:00")
@@ -151,7 +151,7 @@ test "Maud's message stays when it's the only one, and the boxes fit the smalles
   }
 }
 
-test "the keys tick the box, and the outline goes on from the message that's then chosen" {
+test "the keys tick Hide Auto-reply, and the outline goes on from the message that's then chosen" {
   set_time_limit(120s)
   tab = win_thursday()
   tab.press_in(outline_box, "space")
@@ -166,7 +166,7 @@ test "the keys tick the box, and the outline goes on from the message that's the
   expect tab.count(css("[role=treeitem]")) == 13 and chosen(tab) == "Zara 13:50"
 }
 
-test "a mouse and a finger each tick the box by its words, and untick it" {
+test "a mouse and a finger each tick Hide Auto-reply by its words, and untick it" {
   set_time_limit(120s)
   tab = open_on_touch_screen()
   tab.resize(320, 568)

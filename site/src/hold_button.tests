@@ -26,7 +26,7 @@ test "a pointer that slides off the button holds until it's lifted" {
   expect tab.is_visible("Hold to pause") and figures(tab)[1] == "1.0 s"
 }
 
-test "a finger holds the button too" {
+test "a finger holds the button, until it's lifted or its touch is interrupted" {
   tab = open_on_touch_screen()
   tab.tap("Start Monday")
   tab.finger_down(hold_button, 20.0, 20.0)
@@ -42,7 +42,7 @@ test "a finger holds the button too" {
   expect tab.is_visible("Hold to pause")
 }
 
-test "Enter holds the button too, and letting go of one key leaves the other holding" {
+test "Enter holds the button, and goes on holding when the space bar is let go" {
   tab = start_day("Monday")
   expect tab.is_focused(hold_button)
   tab.key_down("enter")
@@ -75,7 +75,7 @@ test "a right click doesn't hold the button" {
   expect figures(tab)[1] == "2.1 s"
 }
 
-test "other keys and clicks neither pause the mail nor let it go" {
+test "keys and clicks that aren't the button's neither pause the mail nor let it go" {
   tab = start_day("Monday")
   is_held = each(false, true)
   if is_held { tab.key_down("space") }

@@ -34,7 +34,7 @@ test "two replies that arrive apart are two interruptions, and set off a third" 
   expect office.ending == :cleared
 }
 
-test "the same two in a bundle are one interruption, and the thread dies" {
+test "two replies that arrive in a bundle are one interruption, and the thread dies" {
   var office = trio()
   run(edit office, 60)
   run(edit office, 75, is_paused: true)

@@ -21,7 +21,7 @@ test "on a phone, the last word of Friday's outline can be read" {
   expect tab.bounding_box(css("[role=treeitem][aria-selected=true] .tree-text")).width >= 150.0
 }
 
-test "a row keeps half its width for words, and is still further in than its parent" {
+test "an outline's row keeps half its width for words, and is still further in than its parent" {
   set_time_limit(120s)
   tab = open_long_outline(each(Day.all).title)
   for width in [320, 900, 1280] {

@@ -96,7 +96,7 @@ test "mail can be saved by taking over before it's due, and stays late after" {
   expect tab.count(css("nav .lit")) == 0
 }
 
-test "the next tick is paused only if the button is down as the count ends" {
+test "the first tick of practice is paused only if the button is down as the count-in ends" {
   (time, paused) = each((2990ms, "0.0 s"), (3010ms, "0.1 s"))
   tab = start_day("Monday")
   win_monday(tab)

@@ -38,7 +38,7 @@ test "a replay opens stopped at 9:00, reaches the day's end, and leads back to t
   }
 }
 
-test "each tick shows what it did in play, going backward or forward" {
+test "each tick of a replay shows what it did in play, going backward or forward" {
   set_time_limit(120s)
   tab = start_day("Monday")
   var seen = List<(Int, List<Text>)>()
@@ -57,7 +57,7 @@ test "each tick shows what it did in play, going backward or forward" {
   }
 }
 
-test "Space plays at the day's speed and stops, whatever has the focus, and pauses no mail" {
+test "Space plays and stops a replay at full speed, whatever has the focus, and pauses no mail" {
   tab = watch_a_short_monday()
   tab.focus(each(slider, "Play", "Back to the report", "Tuesday"))
   tab.key_down("space")
@@ -87,7 +87,7 @@ test "a replay plays on after its tab was hidden, and the time away counts as on
   expect clock_of(tab) == "9:22"
 }
 
-test "stopping between two ticks leaves the mail in the air where the slider would put it" {
+test "stopping a replay between two ticks leaves the mail in the air where the slider would put it" {
   tab = watch_a_short_monday()
   flight = css(".flight:first-of-type")
   tab.type(slider, "10")
@@ -101,7 +101,7 @@ test "stopping between two ticks leaves the mail in the air where the slider wou
   expect tab.attribute(flight, "transform") == place
 }
 
-test "Left and Right step a minute, and never past either end" {
+test "Left and Right step a replay by a minute, and never past either end" {
   tab = watch_a_short_monday()
   focused = each(slider, "Back to the report")
   steps = [(0, "left", 0), (1, "left", 0), (0, "right", 2), (81, "left", 79), (340, "right", 341)]
@@ -112,7 +112,7 @@ test "Left and Right step a minute, and never past either end" {
   }
 }
 
-test "Right is left to the browser while Ctrl or Alt is down" {
+test "a replay leaves Right to the browser while Ctrl or Alt is down" {
   set_time_limit(120s)
   tab = lose_monday()
   tab.click("Watch the replay")
@@ -123,7 +123,7 @@ test "Right is left to the browser while Ctrl or Alt is down" {
   }
 }
 
-test "each way of moving stops the playing" {
+test "each way of moving in a replay stops the playing" {
   tab = watch_a_short_monday()
   tab.click("Play")
   wait(1010ms)
@@ -144,7 +144,7 @@ test "each way of moving stops the playing" {
   expect clock_of(tab) == time and tab.is_visible("Play")
 }
 
-test "playing stops by itself at the day's end, where nobody can play on or take over" {
+test "a replay stops by itself at the day's end, where nobody can play on or take over" {
   tab = watch_a_short_monday()
   tab.set_frame_rate(each(5, 20))
   tab.click("Play")
@@ -181,7 +181,7 @@ test "a mouse stops the playing as it takes the slider, and the office follows t
   tab.pointer_up()
 }
 
-test "the keys still work once the day's end has disabled the button that had the focus" {
+test "a replay's keys still work once the day's end has disabled the button that had the focus" {
   set_time_limit(120s)
   tab = watch_a_short_monday()
   click_at(tab, slider, tab.bounding_box(slider).width - 20.0, 16.0)

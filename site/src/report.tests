@@ -203,7 +203,7 @@ test "holding Maud's message until the dots have faded makes urgent mail late" {
   expect tab.count(css(".met")) == 0
 }
 
-test "holding Maud's message for less leaves nothing late, and the storm still comes" {
+test "holding Maud's message only until 9:20 leaves nothing late, and the storm still comes" {
   tab = start_day("Monday")
   hold_between(tab, "9:00", "9:20")
   finish_day(tab)

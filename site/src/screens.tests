@@ -92,7 +92,7 @@ test "each day fits the smallest phones all day, whatever urgent mail is listed"
 
 // Late in a stormy day the figures are at their widest. The sizes are near the places where the
 // layout changes.
-test "the game fits larger screens too" {
+test "a day in play fits screens of every shape, from phones to desktops" {
   set_time_limit(300s)
   tab = start_day(each("Monday", "Wednesday", "Friday"))
   tab.set_frame_rate(5)
@@ -133,7 +133,7 @@ test "practice fits as play does, and says what it is, in the count-in and after
   }
 }
 
-test "the count is large, covers nothing on the floor, and moves nothing but the button's edge" {
+test "the count-in is large, covers nothing on the floor, and moves nothing but the button's edge" {
   set_time_limit(120s)
   tab = start_day("Friday")
   hold_between(tab, "9:22", "9:40")
@@ -199,7 +199,7 @@ test "the smallest phones show an example's whole floor and its controls, also a
 }
 
 // Tuesday's floor is the tallest for its width, and Friday's has the smallest names.
-test "a replay fits larger screens too" {
+test "a replay fits screens of every shape, from phones to desktops" {
   set_time_limit(300s)
   tab = start_day(each("Tuesday", "Friday"))
   finish_day(tab)

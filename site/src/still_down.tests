@@ -97,14 +97,14 @@ test "however a day or a count-in begins, only a key that's pressed after that p
   }
 }
 
-test "nor does the Enter that starts the day" {
+test "the Enter that starts the day doesn't pause the mail, though it stays down" {
   tab = open_tab("/")
   tab.press("m")
   tab.key_down("enter")
   expect_paused(tab, ["enter"], false)
 }
 
-test "nor does a finger that's still down, even if it moves" {
+test "a finger that's still down after starting over doesn't pause the mail, even if it moves" {
   set_time_limit(120s)
   tab = start_day("Monday")
   if each(false, true) {

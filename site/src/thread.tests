@@ -35,7 +35,7 @@ test "a reply to a bundle hangs from the last message in it" {
   }
 }
 
-test "the outline nests the same replies, and the keys choose one" {
+test "the outline nests the tree's replies, and the keys choose one" {
   set_time_limit(120s)
   tab = start_day("Monday")
   win_monday(tab)

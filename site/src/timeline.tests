@@ -4,7 +4,7 @@ import ./helpers { finish_day, hold_between, hold_space, start_day, wait_for_tic
 with test_tabs
 
 // The day has 960 ticks, so 48 of them are 5% of the strip.
-test "the strip shows a pause, the replies and the time where they belong" {
+test "the timeline shows a pause, the replies and the time where they belong" {
   tab = start_day("Monday")
   expect tab.count(css(".latecomer")) == 2 and tab.count(css(".timeline .errand")) == 9
 
@@ -26,7 +26,7 @@ test "the strip shows a pause, the replies and the time where they belong" {
   expect tab.count(css(".latecomer")) == 0
 }
 
-test "the key explains the green bars and the faces" {
+test "the timeline's key explains the green bars and the faces" {
   tab = start_day("Monday")
   expect tab.texts(css(".key li"))
     == ["replies", "pauses", "urgent mail", "on time", "late", "coming back"]
@@ -34,7 +34,7 @@ test "the key explains the green bars and the faces" {
 }
 
 // By 10:30 the taxi's message was on time, the payroll is late, and Bea and Dev are still away.
-test "each kind of shape on the strip has an entry in the key" {
+test "each kind of shape on the timeline has an entry in its key" {
   tab = start_day("Monday")
   wait_for_tick(tab, 51)
   hold_space(tab, 6.5s)
@@ -48,7 +48,7 @@ test "each kind of shape on the strip has an entry in the key" {
   expect tab.count(css(".timeline > :not({known})")) == 0
 }
 
-test "the key shows exactly when the strip does" {
+test "the timeline's key shows exactly when the timeline does" {
   set_time_limit(120s)
   tab = start_day("Monday")
   for (width, height, is_shown) in [
@@ -63,7 +63,7 @@ test "the key shows exactly when the strip does" {
   }
 }
 
-test "the hours under a replay's strip are at least 8 pixels apart, and fewer where it's narrow" {
+test "the hours under a replay's timeline are at least 8 pixels apart, and fewer where it's narrow" {
   set_time_limit(120s)
   tab = start_day("Friday")
   hold_between(tab, "9:22", "9:40")

@@ -46,7 +46,7 @@ test "at any width, a short tree and a long one open with readable hours, each a
 }
 
 // A tree that opens on a wide screen has slimmer margins, and keeps them when the phone is turned.
-test "every hour shows whole on a phone that's turned upright for the report" {
+test "every hour above a tree shows whole on a phone that's turned upright for the report" {
   set_time_limit(120s)
   tab = start_day("Friday")
   tab.resize(660, 375)
@@ -93,7 +93,7 @@ test "no zoom button covers a face of a storm on the smallest phone" {
 }
 
 // Nothing of any tree is drawn outside its <svg>, so this covers the trees that aren't tried too.
-test "at any size, and after turning, the whole picture shows and no button is over any of it" {
+test "at any size, and after turning, a tree's whole picture shows and no button is over any of it" {
   set_time_limit(120s)
   tab = if each(false, true) { open_on_touch_screen() } else { open_tab("/") }
   tab.set_frame_rate(20)
